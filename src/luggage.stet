@@ -1,0 +1,69 @@
+// The teacher's suitcases, and how they're read from the command line or a spreadsheet.
+import csv
+import unicode
+
+// Weights are exact, since rounding could make up a tie that the teacher never gave.
+type Kilograms = Decimal(3)
+pub type Weight = Kilograms where it > 0
+
+pub data Suitcase { owner: Text, weight: Weight }
+
+// `place` says which argument or line is at fault.
+pub data InvalidSuitcase { place: Text, problem: Problem }
+
+pub table Problem   | message: Str {
+  no_colon          | "write a suitcase as OWNER:WEIGHT, such as Ana:12.5"
+  wrong_cell_count  | "expected an owner and a weight, such as Ana,12.5"
+  blank_owner       | "the owner's name is blank"
+  unprintable_owner | "the owner's name has a character that can't be printed"
+  bad_weight        | "the weight must be a number of kilograms above 0, with at most 3 decimals"
+}
+
+// Returns the weight as a label shows it, such as 12 or 7.5.
+pub fn Suitcase.kilograms(self) -> Text { @weight.text().without_trailing_zeros() }
+
+fn parse_suitcase(owner: Str, weight: Str, place: Str) -> Suitcase {
+  name = unicode.trim(owner)
+  if name.is_empty() { fail InvalidSuitcase { place, problem: :blank_owner } }
+  if name.char_list().any(letter => letter.is_unsafe_to_print()) {
+    fail InvalidSuitcase { place, problem: :unprintable_owner }
+  }
+
+  if Kilograms.read(unicode.trim(weight)) is some(kilograms) and kilograms > 0 {
+    return Suitcase { owner: name, weight: kilograms }
+  }
+
+  fail InvalidSuitcase { place, problem: :bad_weight }
+}
+
+// Reads arguments such as Ana:12.5. A name may have a colon of its own.
+pub fn from_arguments(arguments: [Text]) -> List<Suitcase> {
+  var suitcases = List<Suitcase>()
+  for index, argument in arguments {
+    place = "suitcase {index + 1}"
+    (owner, some(weight)) = argument.cut_last(':')
+      else fail InvalidSuitcase { place, problem: :no_colon }
+    suitcases.push(parse_suitcase(owner, weight, place))
+  }
+
+  suitcases
+}
+
+fn is_heading(row: [Text]) -> Bool {
+  row is [owner, weight]
+    and owner.trim().equals_no_case_ascii("owner")
+    and weight.trim().equals_no_case_ascii("weight")
+}
+
+// Reads rows such as Ana,12.5. It skips blank rows, and the heading owner,weight.
+pub fn from_csv(text: Str) -> List<Suitcase> {
+  var suitcases = List<Suitcase>(), rows = csv.reader(text, ',')
+  while rows.next() {
+    if is_heading(rows.row) or rows.row.all(cell => cell.is_blank()) { continue }
+    place = "line {rows.line}"
+    [owner, weight] = rows.row else fail InvalidSuitcase { place, problem: :wrong_cell_count }
+    suitcases.push(parse_suitcase(owner, weight, place))
+  }
+
+  suitcases
+}

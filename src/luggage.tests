@@ -1,0 +1,36 @@
+test "arguments give an owner and an exact weight" {
+  expect from_arguments(["Ana:12", " Dr. No: Jr : 7.250"])
+    == [Suitcase { owner: "Ana", weight: 12 }, Suitcase { owner: "Dr. No: Jr", weight: 7.25 }]
+}
+
+test "a label has no needless zeros" {
+  labels = from_arguments(["a:100", "b:7.50", "c:0.001"]).map(suitcase => suitcase.kilograms())
+  expect labels == ["100", "7.5", "0.001"]
+}
+
+test "a weight that isn't positive, or that would need rounding, is refused" {
+  weight = each("", "0", "-3", "heavy", "12kg", "1.2345", "NaN", "99999999999999999999")
+  expect from_arguments(["Ana:1", "Ben:{weight}"]) fails InvalidSuitcase {
+    place: "suitcase 2",
+    problem: :bad_weight,
+  }
+}
+
+test "a suitcase needs a name that can be shown" {
+  expect from_arguments(["12"]) fails InvalidSuitcase { problem: :no_colon, .. }
+  expect from_arguments([" :12"]) fails InvalidSuitcase { problem: :blank_owner, .. }
+  expect from_arguments(["A\u{1b}[2J:12"]) fails InvalidSuitcase { problem: :unprintable_owner, .. }
+}
+
+test "a spreadsheet may have a heading, quotes and blank rows" {
+  heading = each("", "owner,weight\n", "\u{feff}Owner, Weight\r\n")
+  expect from_csv("{heading}\"Lee, Jo\",9.5\r\n,\n\nZoë, 3")
+    == [Suitcase { owner: "Lee, Jo", weight: 9.5 }, Suitcase { owner: "Zoë", weight: 3 }]
+}
+
+test "a bad row is reported by its line" {
+  expect from_csv("Ana,1\n\nBen,7,5\n") fails InvalidSuitcase {
+    place: "line 3",
+    problem: :wrong_cell_count,
+  }
+}

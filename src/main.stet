@@ -1,0 +1,65 @@
+// The command: it reads the options and the luggage, and prints and saves what the rest makes.
+import cli
+import csv
+import io
+import system
+import ./luggage { Suitcase }
+
+// Races sorting methods on tagged luggage.
+data Options {
+  suitcases: List<Text>,  // the suitcases in their starting order, such as Ana:12 Ben:7.5
+  file: cli.FileOrDash?,  // read them from rows of owner,weight instead
+}
+  where suitcases.is_empty() != (file is none),
+    "give either suitcases, such as Ana:12 Ben:7.5, or a --file of them"
+
+Options is cli.Cli { suitcases as "SUITCASE", file as "-f --file CSV" }
+
+type Failure { exit_code: u8, message: Text }
+
+fn bad_input(take message: Text) -> Failure { Failure { exit_code: 2, message } }
+fn lost_output(take message: Text) -> Failure { Failure { exit_code: 3, message } }
+
+fn read_csv(path: Path?) -> List<Suitcase> {
+  reader = io.reader_or_stdin(path)
+  bytes = reader.read_all()
+  luggage.from_csv(bytes.utf8() else fail bad_input("the file isn't UTF-8 text"))
+}
+
+fn read_luggage(options: Options) -> List<Suitcase> {
+  suitcases = {
+    if options.file is some(file) {
+      read_csv(file.path())
+    } else {
+      luggage.from_arguments(options.suitcases)
+    }
+  } catch e {
+    fail match e {
+      luggage.InvalidSuitcase(invalid) => bad_input("{invalid.place}: {invalid.problem.message}")
+      csv.ParseError(problem) => bad_input("{problem}")
+      io.Error(problem) => bad_input("{problem}")
+      Failure(failure) => failure
+    }
+  }
+
+  if suitcases.is_empty() { fail bad_input("the file has no suitcases") }
+  suitcases
+}
+
+fn run(options: Options) {
+  suitcases = read_luggage(options)
+  io.with_stdout(print => {
+    for suitcase in suitcases { print("{suitcase.owner} {suitcase.kilograms()} kg\n") }
+  }) catch e {
+    fail lost_output("{e}")
+  }
+}
+
+fn main() -> u8 {
+  options = cli.read<Options>("suitcases") catch e { return cli.report(e) }
+  run(options) catch failure {
+    return io.report(failure.exit_code, "suitcases: {system.unquoted_line(failure.message)}")
+  }
+
+  0
+}
