@@ -1,0 +1,125 @@
+// The floor of one lane: a belt, with a holding area beside it. A sorting method can only weigh and
+// move suitcases through a Floor, which records each step, so no work goes unrecorded.
+//
+// A suitcase is known by its position in the luggage that the teacher gave.
+import ./luggage { Suitcase }
+
+pub type Area = belt | holding
+pub data Spot { area: Area, column: Size }
+
+pub fn belt(column: Size) -> Spot { Spot { area: :belt, column } }
+pub fn holding(column: Size) -> Spot { Spot { area: :holding, column } }
+
+pub data Trip { suitcase: Size, from: Spot, to: Spot }
+
+pub type Step =
+  | compare(Spot, Spot)
+  | carry(Trip)       // to an empty spot
+  | swap(Trip, Trip)  // two suitcases on the belt take each other's spots
+
+// Where a suitcase ends up if these steps are played back from the start.
+pub spec fn spot_after(steps: [Step], suitcase: Size) -> Spot {
+  last = steps.last() else return belt(suitcase)
+  match last {
+    :carry(trip) if trip.suitcase == suitcase => trip.to
+    :swap(trip, _) if trip.suitcase == suitcase => trip.to
+    :swap(_, trip) if trip.suitcase == suitcase => trip.to
+    else => spot_after(steps[..steps.size - 1], suitcase)
+  }
+}
+
+spec fn starts_from_its_spot(trip: Trip, earlier: [Step], count: Size) -> Bool {
+  trip.suitcase < count and trip.from == spot_after(earlier, trip.suitcase)
+}
+
+// After each step, every suitcase has a spot of its own in the lane, and none has jumped there.
+pub spec fn is_playable(steps: [Step], count: Size) -> Bool {
+  last = steps.last() else return true
+  earlier = steps[..steps.size - 1]
+  nobody_jumps = match last {
+    :compare(_, _) => true
+    :carry(trip) => starts_from_its_spot(trip, earlier, count)
+    :swap(one, other) =>
+      starts_from_its_spot(one, earlier, count) and starts_from_its_spot(other, earlier, count)
+  }
+
+  is_playable(earlier, count) and nobody_jumps and every suitcase in 0..count {
+    spot = spot_after(steps, suitcase)
+    spot.column < count and every other in 0..suitcase { spot_after(steps, other) != spot }
+  }
+}
+
+pub type Floor {
+  pub readonly suitcases: List<Suitcase>,
+  pub readonly spots: List<Spot>,  // by suitcase
+  pub readonly steps: List<Step>,
+  occupants: Map<Spot, Size>,
+}
+  claim @spots.size == @suitcases.size
+  claim is_playable(@steps, @spots.size)
+  claim every suitcase, spot in @spots { spot == spot_after(@steps, suitcase) }
+  claim every suitcase, spot in @spots {
+    spot.column < @spots.size and @occupants.get(spot) == some(suitcase)
+  }
+  claim every spot, suitcase in @occupants { suitcase < @spots.size and @spots[suitcase] == spot }
+
+pub fn Floor.new(take suitcases: List<Suitcase>) -> Floor {
+  claim result.suitcases == old suitcases and result.steps.is_empty()
+
+  var spots = List<Spot>(), occupants = Map<Spot, Size>()
+  for suitcase in 0..suitcases.size {
+    spots.push(belt(suitcase))
+    occupants[belt(suitcase)] = suitcase
+  }
+
+  Floor { suitcases, spots, steps: [], occupants }
+}
+
+pub fn Floor.size(self) -> Size { @suitcases.size }
+
+pub fn Floor.suitcase_at(self, spot: Spot) -> Size {
+  claim result < @spots.size and @spots[result] == spot
+
+  @occupants.get(spot) else panic("a method only reaches for a spot that has a suitcase")
+}
+
+// Compares the suitcases on two spots.
+pub fn Floor.is_heavier(edit self, one: Spot, other: Spot) -> Bool {
+  require one != other
+  claim @steps == old @steps + [:compare(one, other)]
+
+  answer = @suitcases[@suitcase_at(one)].weight > @suitcases[@suitcase_at(other)].weight
+  @steps.push(:compare(one, other))
+  answer
+}
+
+pub fn Floor.is_free(self, spot: Spot) -> Bool {
+  spot.column < @size() and not @occupants.has(spot)
+}
+
+pub fn Floor.carry(edit self, from: Spot, to: Spot) {
+  require @is_free(to)
+
+  suitcase = @suitcase_at(from)
+  _ = @occupants.swap_remove(from)
+  @occupants[to] = suitcase
+  @spots[suitcase] = to
+  @steps.push(:carry(Trip { suitcase, from, to }))
+}
+
+// Swaps the suitcases in two columns of the belt. One that's swapped with itself doesn't move.
+pub fn Floor.swap(edit self, left: Size, right: Size) {
+  if left == right { return }
+  one = Trip { suitcase: @suitcase_at(belt(left)), from: belt(left), to: belt(right) }
+  other = Trip { suitcase: @suitcase_at(belt(right)), from: belt(right), to: belt(left) }
+  @occupants[one.to] = one.suitcase
+  @occupants[other.to] = other.suitcase
+  @spots[one.suitcase] = one.to
+  @spots[other.suitcase] = other.to
+  @steps.push(:swap(one, other))
+}
+
+// Returns the suitcases from left to right. They all have to be on the belt.
+pub fn Floor.belt_order(self) -> List<Size> {
+  List.filled_by(@size(), column => @suitcase_at(belt(column)))
+}
