@@ -10,10 +10,11 @@ pub data Spot { area: Area, column: Size }
 pub fn belt(column: Size) -> Spot { Spot { area: :belt, column } }
 pub fn holding(column: Size) -> Spot { Spot { area: :holding, column } }
 
+pub data Standing { suitcase: Size, spot: Spot }
 pub data Trip { suitcase: Size, from: Spot, to: Spot }
 
 pub type Step =
-  | compare(Spot, Spot)
+  | compare(Standing, Standing)
   | carry(Trip)       // to an empty spot
   | swap(Trip, Trip)  // two suitcases on the belt take each other's spots
 
@@ -28,22 +29,26 @@ pub spec fn spot_after(steps: [Step], suitcase: Size) -> Spot {
   }
 }
 
-spec fn starts_from_its_spot(trip: Trip, earlier: [Step], count: Size) -> Bool {
-  trip.suitcase < count and trip.from == spot_after(earlier, trip.suitcase)
+// Whether the step finds its suitcases where the earlier steps left them.
+spec fn follows_on(step: Step, earlier: [Step], count: Size) -> Bool {
+  match step {
+    :compare(one, other) => is_at(one.suitcase, one.spot, earlier, count)
+      and is_at(other.suitcase, other.spot, earlier, count)
+    :carry(trip) => is_at(trip.suitcase, trip.from, earlier, count)
+    :swap(one, other) => is_at(one.suitcase, one.from, earlier, count)
+      and is_at(other.suitcase, other.from, earlier, count)
+  }
+}
+
+spec fn is_at(suitcase: Size, spot: Spot, steps: [Step], count: Size) -> Bool {
+  suitcase < count and spot == spot_after(steps, suitcase)
 }
 
 // After each step, every suitcase has a spot of its own in the lane, and none has jumped there.
 pub spec fn is_playable(steps: [Step], count: Size) -> Bool {
   last = steps.last() else return true
   earlier = steps[..steps.size - 1]
-  nobody_jumps = match last {
-    :compare(_, _) => true
-    :carry(trip) => starts_from_its_spot(trip, earlier, count)
-    :swap(one, other) =>
-      starts_from_its_spot(one, earlier, count) and starts_from_its_spot(other, earlier, count)
-  }
-
-  is_playable(earlier, count) and nobody_jumps and every suitcase in 0..count {
+  is_playable(earlier, count) and follows_on(last, earlier, count) and every suitcase in 0..count {
     spot = spot_after(steps, suitcase)
     spot.column < count and every other in 0..suitcase { spot_after(steps, other) != spot }
   }
@@ -86,11 +91,13 @@ pub fn Floor.suitcase_at(self, spot: Spot) -> Size {
 // Compares the suitcases on two spots.
 pub fn Floor.is_heavier(edit self, one: Spot, other: Spot) -> Bool {
   require one != other
-  claim @steps == old @steps + [:compare(one, other)]
+  claim @steps.size == (old @steps).size + 1 and (old @steps).is_prefix_of(@steps)
+  claim @steps.last() is some(:compare(a, b)) and a.spot == one and b.spot == other
 
-  answer = @suitcases[@suitcase_at(one)].weight > @suitcases[@suitcase_at(other)].weight
-  @steps.push(:compare(one, other))
-  answer
+  first = Standing { suitcase: @suitcase_at(one), spot: one }
+  second = Standing { suitcase: @suitcase_at(other), spot: other }
+  @steps.push(:compare(first, second))
+  @suitcases[first.suitcase].weight > @suitcases[second.suitcase].weight
 }
 
 pub fn Floor.is_free(self, spot: Spot) -> Bool {

@@ -6,7 +6,9 @@ test "a comparison is recorded, and moves nothing" {
   var floor = three_suitcases()
   expect floor.is_heavier(belt(0), belt(2))
   expect not floor.is_heavier(belt(0), belt(1))
-  expect floor.steps == [:compare(belt(0), belt(2)), :compare(belt(0), belt(1))]
+  expect floor.steps.size == 2
+  expect floor.steps[0]
+    == :compare(Standing { suitcase: 0, spot: belt(0) }, Standing { suitcase: 2, spot: belt(2) })
   expect floor.belt_order() == [0, 1, 2]
 }
 

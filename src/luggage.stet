@@ -22,6 +22,8 @@ pub table Problem   | message: Str {
 // Returns the weight as a label shows it, such as 12 or 7.5.
 pub fn Suitcase.kilograms(self) -> Text { @weight.text().without_trailing_zeros() }
 
+pub fn Suitcase.label(self) -> Text { "{@owner} ({@kilograms()} kg)" }
+
 fn parse_suitcase(owner: Str, weight: Str, place: Str) -> Suitcase {
   name = unicode.trim(owner)
   if name.is_empty() { fail InvalidSuitcase { place, problem: :blank_owner } }

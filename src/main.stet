@@ -4,16 +4,23 @@ import csv
 import io
 import system
 import ./luggage { Suitcase }
+import ./methods { Method }
+import ./race { Race }
+import ./report
 
 // Races sorting methods on tagged luggage.
 data Options {
   suitcases: List<Text>,  // the suitcases in their starting order, such as Ana:12 Ben:7.5
   file: cli.FileOrDash?,  // read them from rows of owner,weight instead
+  methods: List<Method>,  // race this method (all five, if none is named)
+  steps: Bool,            // print every comparison and move
 }
   where suitcases.is_empty() != (file is none),
     "give either suitcases, such as Ana:12 Ben:7.5, or a --file of them"
 
-Options is cli.Cli { suitcases as "SUITCASE", file as "-f --file CSV" }
+Options is cli.Cli {
+  suitcases as "SUITCASE", file as "-f --file CSV", methods as "-m --method"
+}
 
 type Failure { exit_code: u8, message: Text }
 
@@ -46,10 +53,19 @@ fn read_luggage(options: Options) -> List<Suitcase> {
   suitcases
 }
 
+// A method that's named twice gets one lane.
+fn entrants(options: Options) -> List<Method> {
+  if options.methods.is_empty() { copy Method.all } else { Set.of(options.methods).keys() }
+}
+
 fn run(options: Options) {
-  suitcases = read_luggage(options)
+  race = Race.new(read_luggage(options), entrants(options))
   io.with_stdout(print => {
-    for suitcase in suitcases { print("{suitcase.owner} {suitcase.kilograms()} kg\n") }
+    if options.steps {
+      for lane in race.lanes { print("{report.step_list(lane)}\n") }
+    }
+
+    print(report.scoreboard(race))
   }) catch e {
     fail lost_output("{e}")
   }

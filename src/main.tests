@@ -37,3 +37,30 @@ test "the luggage has to come from exactly one place" with scenarios {
     expect refused.exit_code == 2 and refused.stderr.contains("give either suitcases")
   })
 }
+
+test "the chosen methods race in the order given, once each" with scenarios {
+  with_tool(() => {
+    expect run_command("Ana:3 Ben:1 Cy:2 -m merge -m quick -m merge").stdout.starts_with("""
+      Place  Method      Comparisons  Moves
+      2nd    Merge sort            3     10
+      1st    Quick sort            2      4
+      """)
+    expect run_command("Ana:3 -m bubble").exit_code == 2
+  })
+}
+
+test "--steps lists each comparison and move with the counters" with scenarios {
+  with_tool(() => {
+    expect run_command("Ana:3 Ben:1.5 --steps -m insertion -m selection").stdout.starts_with("""
+      Comparisons  Moves  Insertion sort
+                1      0  compare Ana (3 kg) with Ben (1.5 kg)
+                1      1  move Ben (1.5 kg) to holding 2
+                1      2  move Ana (3 kg) to belt 2
+                1      3  move Ben (1.5 kg) to belt 1
+
+      Comparisons  Moves  Selection sort
+                1      0  compare Ana (3 kg) with Ben (1.5 kg)
+                1      2  swap Ana (3 kg) with Ben (1.5 kg)
+      """)
+  })
+}
