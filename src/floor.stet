@@ -126,7 +126,9 @@ pub fn Floor.swap(edit self, left: Size, right: Size) {
   @steps.push(:swap(one, other))
 }
 
-// Returns the suitcases from left to right. They all have to be on the belt.
+// Returns the suitcases from left to right.
 pub fn Floor.belt_order(self) -> List<Size> {
+  require @spots.all(spot => spot.area is :belt)
+
   List.filled_by(@size(), column => @suitcase_at(belt(column)))
 }

@@ -20,13 +20,14 @@ pub type Run {
   claim every column, suitcase in @order {
     suitcase < @order.size and @floor.spots[suitcase] == belt(column)
   }
-  claim is_lightest_first(@floor.suitcases, @order)
-
-fn is_lightest_first(suitcases: [Suitcase], order: [Size]) -> Bool {
-  every column in 1..order.size {
-    suitcases[order[column - 1]].weight <= suitcases[order[column]].weight
+  claim every suitcase, spot in @floor.spots {
+    spot.area is :belt and @order[spot.column] == suitcase
   }
-}
+  claim every right in 0..@order.size {
+    every left in 0..right {
+      @floor.suitcases[@order[left]].weight <= @floor.suitcases[@order[right]].weight
+    }
+  }
 
 pub fn Method.run(self, suitcases: [Suitcase]) -> Run {
   claim result.method == self and result.floor.suitcases == suitcases
@@ -41,7 +42,8 @@ pub fn Method.run(self, suitcases: [Suitcase]) -> Run {
   }
 
   order = floor.belt_order()
-  if not is_lightest_first(suitcases, order) { panic("{@title} left the belt out of order") }
+  weights = order.map(suitcase => suitcases[suitcase].weight)
+  if not weights.is_sorted() { panic("{@title} left the belt out of order") }
   Run { method: self, floor, order }
 }
 

@@ -1,0 +1,108 @@
+// Finds equal weights that traded order, and the fewest suitcases that show it.
+import ./methods { Run }
+
+// Two suitcases, in the order that they arrived.
+pub data Pair { first: Size, second: Size }
+
+// The two weigh the same, but the one that arrived second ends up to the left of the other.
+pub spec fn trades_order(run: Run, pair: Pair) -> Bool {
+  pair.first < pair.second < run.floor.suitcases.size
+    and run.floor.suitcases[pair.first].weight == run.floor.suitcases[pair.second].weight
+    and run.floor.spots[pair.second].column < run.floor.spots[pair.first].column
+}
+
+fn has_traded(run: Run, pair: Pair) -> Bool {
+  claim result == trades_order(run, pair)
+
+  floor = run.floor
+  pair.first < pair.second < floor.size()
+    and floor.suitcases[pair.first].weight == floor.suitcases[pair.second].weight
+    and floor.spots[pair.second].column < floor.spots[pair.first].column
+}
+
+// Equal weights end up side by side, so it's enough to look at neighbors.
+pub fn find_trade(run: Run) -> Pair? {
+  claim if result is some(pair) { trades_order(run, pair) }
+  claim if result is none {
+    every pair: Pair { not trades_order(run, pair) }
+  }
+
+  for column in 1..run.order.size {
+    invariant every right in 0..min(column, run.order.size) {
+      every left in 0..right {
+        not trades_order(run, Pair { first: run.order[right], second: run.order[left] })
+      }
+    }
+
+    pair = Pair { first: run.order[column], second: run.order[column - 1] }
+    if has_traded(run, pair) { return pair }
+  }
+
+  none
+}
+
+// A few of a lane's suitcases, sorted by themselves, in which a pair still trades order.
+pub type Example {
+  pub readonly kept: List<Size>,  // which of the lane's suitcases these are
+  pub readonly run: Run,
+  pub readonly pair: Pair,  // numbered as in `run`
+}
+  claim trades_order(@run, @pair)
+  claim @kept.size == @run.floor.suitcases.size
+
+spec fn is_ascending(suitcases: [Size]) -> Bool {
+  every at in 1..suitcases.size { suitcases[at - 1] < suitcases[at] }
+}
+
+// The example sorts some of the lane's own suitcases, in their own order and by its own method.
+pub spec fn Example.is_taken_from(self, lane: Run) -> Bool {
+  @run.method == lane.method and is_ascending(@kept) and every at, suitcase in @kept {
+    suitcase < lane.floor.suitcases.size
+      and @run.floor.suitcases[at] == lane.floor.suitcases[suitcase]
+  }
+}
+
+// Returns the smallest selection of the lane's suitcases in which this pair still trades order. The
+// search could be exponential, but none of the five methods needs more than one bystander.
+pub fn reduce(lane: Run, pair: Pair) -> Example {
+  proved require trades_order(lane, pair)
+  claim result.is_taken_from(lane)
+
+  for count in 0..lane.floor.size() - 1 {
+    if with_bystanders(lane, pair, [pair.first, pair.second], 0, count) is some(example) {
+      return example
+    }
+  }
+
+  panic("the pair trades order when every suitcase is kept")
+}
+
+// Tries each way to keep `more` suitcases as well, from `start` on.
+fn with_bystanders(lane: Run, pair: Pair, kept: [Size], start: Size, more: Size) -> Example? {
+  proved require is_ascending(kept)
+  claim if result is some(example) { example.is_taken_from(lane) }
+
+  if more == 0 { return try_selection(lane, pair, kept) }
+  for next in start..lane.floor.size() {
+    if kept.has(next) { continue }
+    var larger = copy kept
+    larger.insert(kept.find_where(suitcase => suitcase > next) else kept.size, next)
+    if with_bystanders(lane, pair, larger, next + 1, more - 1) is some(example) { return example }
+  }
+
+  none
+}
+
+fn try_selection(lane: Run, pair: Pair, kept: [Size]) -> Example? {
+  run = lane.method.run(kept.map(suitcase => lane.floor.suitcases[suitcase]))
+  renumbered = Pair {
+    first: kept.find(pair.first) else panic("the pair is always kept"),
+    second: kept.find(pair.second) else panic("the pair is always kept"),
+  }
+
+  if has_traded(run, renumbered) {
+    Example { kept: copy kept, run, pair: renumbered }
+  } else {
+    none
+  }
+}
