@@ -66,6 +66,9 @@ fn run(options: Options) {
     }
 
     print(report.scoreboard(race))
+    for lane in race.lanes {
+      if lane.accusation is some(example) { print("\n{report.accusation(example)}") }
+    }
   }) catch e {
     fail lost_output("{e}")
   }

@@ -41,9 +41,9 @@ test "the luggage has to come from exactly one place" with scenarios {
 test "the chosen methods race in the order given, once each" with scenarios {
   with_tool(() => {
     expect run_command("Ana:3 Ben:1 Cy:2 -m merge -m quick -m merge").stdout.starts_with("""
-      Place  Method      Comparisons  Moves
-      2nd    Merge sort            3     10
-      1st    Quick sort            2      4
+      Place  Method      Comparisons  Moves  Equal weights
+      2nd    Merge sort            3     10  none
+      1st    Quick sort            2      4  none
       """)
     expect run_command("Ana:3 -m bubble").exit_code == 2
   })
@@ -61,6 +61,20 @@ test "--steps lists each comparison and move with the counters" with scenarios {
       Comparisons  Moves  Selection sort
                 1      0  compare Ana (3 kg) with Ben (1.5 kg)
                 1      2  swap Ana (3 kg) with Ben (1.5 kg)
+      """)
+  })
+}
+
+test "only the method that reordered equal weights is accused, with an example" with scenarios {
+  with_tool(() => {
+    expect run_command("Ana:12 Ben:20 Cy:12 Di:7 -m insertion -m selection").stdout.starts_with("""
+      Place  Method          Comparisons  Moves  Equal weights
+      2nd    Insertion sort            6      8  kept in order
+      1st    Selection sort            6      6  reordered
+
+      Selection sort put #3 Cy (12 kg) ahead of #1 Ana (12 kg). It does so with just these 3:
+        before  #1 Ana (12 kg), #3 Cy (12 kg), #4 Di (7 kg)
+        after   #4 Di (7 kg), #3 Cy (12 kg), #1 Ana (12 kg)
       """)
   })
 }

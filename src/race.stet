@@ -1,18 +1,27 @@
 // A race: one lane for each method, all starting from the same luggage.
 import ./luggage { Suitcase }
 import ./methods { Method, Run }
+import ./reordering { Example, Pair, find_trade, reduce, trades_order }
 import ./tally { Tally, running_tallies }
 
 pub type Lane {
   pub readonly run: Run,
   pub readonly tallies: List<Tally>,  // before each step, and then at the finish
+  pub readonly accusation: Example?,  // that the method reordered equal weights
 }
   claim @tallies.size == @run.floor.steps.size + 1
   claim every done, tally in @tallies { tally.matches(@run.floor.steps[..done]) }
+  claim if @accusation is some(example) {
+    example.is_taken_from(@run) and trades_order(@run, example.lane_pair())
+  }
+  claim if @accusation is none {
+    every pair: Pair { not trades_order(@run, pair) }
+  }
 
 pub fn Lane.new(take run: Run) -> Lane {
   tallies = running_tallies(run.floor.steps)
-  Lane { run, tallies }
+  accusation: Example? = if find_trade(run) is some(pair) { reduce(run, pair) } else { none }
+  Lane { run, tallies, accusation }
 }
 
 pub fn Lane.total(self) -> Tally {
@@ -25,6 +34,10 @@ pub data Race { suitcases: List<Suitcase>, lanes: List<Lane> }
 
 pub fn Race.new(suitcases: [Suitcase], entrants: [Method]) -> Race {
   Race { suitcases: copy suitcases, lanes: entrants.map(method => Lane.new(method.run(suitcases))) }
+}
+
+pub fn Race.has_ties(self) -> Bool {
+  Set.of(@suitcases.map(suitcase => suitcase.weight)).size < @suitcases.size
 }
 
 // Lanes that did the same amount of work share a place.

@@ -50,6 +50,11 @@ pub type Example {
   claim trades_order(@run, @pair)
   claim @kept.size == @run.floor.suitcases.size
 
+// The example's pair, numbered as in the lane that it came from.
+pub fn Example.lane_pair(self) -> Pair {
+  Pair { first: @kept[@pair.first], second: @kept[@pair.second] }
+}
+
 spec fn is_ascending(suitcases: [Size]) -> Bool {
   every at in 1..suitcases.size { suitcases[at - 1] < suitcases[at] }
 }
@@ -66,7 +71,7 @@ pub spec fn Example.is_taken_from(self, lane: Run) -> Bool {
 // search could be exponential, but none of the five methods needs more than one bystander.
 pub fn reduce(lane: Run, pair: Pair) -> Example {
   proved require trades_order(lane, pair)
-  claim result.is_taken_from(lane)
+  claim result.is_taken_from(lane) and result.lane_pair() == pair
 
   for count in 0..lane.floor.size() - 1 {
     if with_bystanders(lane, pair, [pair.first, pair.second], 0, count) is some(example) {
@@ -80,7 +85,7 @@ pub fn reduce(lane: Run, pair: Pair) -> Example {
 // Tries each way to keep `more` suitcases as well, from `start` on.
 fn with_bystanders(lane: Run, pair: Pair, kept: [Size], start: Size, more: Size) -> Example? {
   proved require is_ascending(kept)
-  claim if result is some(example) { example.is_taken_from(lane) }
+  claim if result is some(example) { example.is_taken_from(lane) and example.lane_pair() == pair }
 
   if more == 0 { return try_selection(lane, pair, kept) }
   for next in start..lane.floor.size() {

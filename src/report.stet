@@ -2,15 +2,52 @@
 import unicode
 import ./floor { Spot }
 import ./race { Lane, Race }
+import ./reordering { Example }
+
+// A lane that kept the order proves nothing about other luggage, so it isn't called stable.
+fn verdict(race: Race, lane: Lane) -> Str {
+  if lane.accusation is not none {
+    "reordered"
+  } else if race.has_ties() {
+    "kept in order"
+  } else {
+    "none"
+  }
+}
 
 pub fn scoreboard(race: Race) -> Text {
-  var rows: List<List<Text>> = [["Place", "Method", "Comparisons", "Moves"]]
+  var rows: List<List<Text>> = [["Place", "Method", "Comparisons", "Moves", "Equal weights"]]
   for lane in race.lanes {
     total = lane.total()
-    rows.push([race.place(lane), lane.run.method.title, "{total.comparisons}", "{total.moves}"])
+    rows.push([
+      race.place(lane),
+      lane.run.method.title,
+      "{total.comparisons}",
+      "{total.moves}",
+      verdict(race, lane),
+    ])
   }
 
-  unicode.format_table(rows, [:left, :left, :right, :right])
+  unicode.format_table(rows, [:left, :left, :right, :right, :left])
+}
+
+// The number is the suitcase's position in the luggage, which tells apart two with the same label.
+fn numbered(example: Example, suitcase: Size) -> Text {
+  "#{example.kept[suitcase] + 1} {example.run.floor.suitcases[suitcase].label()}"
+}
+
+pub fn accusation(example: Example) -> Text {
+  run = example.run
+  first = numbered(example, example.pair.first)
+  second = numbered(example, example.pair.second)
+  before = List.filled_by(run.order.size, suitcase => numbered(example, suitcase))
+  after = run.order.map(suitcase => numbered(example, suitcase))
+  """
+    {run.method.title} put {second} ahead of {first}. It does so with just these {run.order.size}:
+      before  {before.join(", ")}
+      after   {after.join(", ")}
+
+    """
 }
 
 fn spot_name(spot: Spot) -> Text { "{spot.area.name} {spot.column + 1}" }
