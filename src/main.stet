@@ -5,6 +5,7 @@ import io
 import system
 import ./luggage { Suitcase }
 import ./methods { Method }
+import ./picture { Pace }
 import ./race { Race }
 import ./report
 
@@ -14,13 +15,19 @@ data Options {
   file: cli.FileOrDash?,  // read them from rows of owner,weight instead
   methods: List<Method>,  // race this method (all five, if none is named)
   steps: Bool,            // print every comparison and move
+  out: cli.File?,         // the folder for the pictures (default: race)
+  beat: Beat = 600ms,     // how long each comparison or move takes
+  once: Bool,             // stop at the finish instead of playing again
 }
   where suitcases.is_empty() != (file is none),
     "give either suitcases, such as Ana:12 Ben:7.5, or a --file of them"
 
 Options is cli.Cli {
   suitcases as "SUITCASE", file as "-f --file CSV", methods as "-m --method"
+  out as "-o --out FOLDER"
 }
+
+type Beat = Duration where it >= 1ms, "must be at least 1ms"
 
 type Failure { exit_code: u8, message: Text }
 
@@ -58,8 +65,17 @@ fn entrants(options: Options) -> List<Method> {
   if options.methods.is_empty() { copy Method.all } else { Set.of(options.methods).keys() }
 }
 
+fn save_pictures(race: Race, folder: Path, pace: Pace) {
+  io.make_folders(folder)
+  io.save("{folder}/race.svg", picture.of_race(race, pace))
+}
+
 fn run(options: Options) {
   race = Race.new(read_luggage(options), entrants(options))
+  folder: Path = if options.out is some(out) { out.path() } else { "race" }
+  pace = Pace { beat: options.beat, repeats: not options.once }
+  save_pictures(race, folder, pace) catch e { fail lost_output("{e}") }
+
   io.with_stdout(print => {
     if options.steps {
       for lane in race.lanes { print("{report.step_list(lane)}\n") }

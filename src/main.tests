@@ -1,5 +1,5 @@
 // These tests run the real main on a simulated machine.
-import server/scenarios { CommandResult, run_command }
+import server/scenarios { CommandResult, read_file, run_command }
 
 fn with_tool(scene: fn()) {
   files = [("class.csv", "owner,weight\nAna,12\nBen,12\nCy,7.5\n".bytes)]
@@ -76,5 +76,42 @@ test "only the method that reordered equal weights is accused, with an example" 
         before  #1 Ana (12 kg), #3 Cy (12 kg), #4 Di (7 kg)
         after   #4 Di (7 kg), #3 Cy (12 kg), #1 Ana (12 kg)
       """)
+  })
+}
+
+fn saved(path: Str) -> Text { read_file(path) else panic("{path} wasn't saved") }
+
+test "the race is saved, with each suitcase drawn once in each lane" with scenarios {
+  with_tool(() => {
+    expect run_command("-f class.csv").exit_code == 0
+    expect saved("race/race.svg").count("<title>Cy (7.5 kg)</title>") == 5
+    expect run_command("-f class.csv -m heap -o lessons/monday").exit_code == 0
+    expect saved("lessons/monday/race.svg").count("<title>Cy (7.5 kg)</title>") == 1
+  })
+}
+
+test "an owner's name can't add markup" with scenarios {
+  with_tool(() => {
+    expect run_command("'<script>&:3' -m heap").exit_code == 0
+    expect saved("race/race.svg").contains("&lt;script&gt;&amp;")
+    expect not saved("race/race.svg").contains("<script")
+  })
+}
+
+test "--beat sets the speed, and --once stops at the finish" with scenarios {
+  with_tool(() => {
+    // There are 3 beats before the start, 3 of work and 10 after the finish.
+    expect run_command("A:2 B:1 -m selection").exit_code == 0
+    expect saved("race/race.svg").contains(`dur="9.600s" repeatCount="indefinite"`)
+    expect run_command("A:2 B:1 -m selection --beat 2s --once").exit_code == 0
+    expect saved("race/race.svg").contains(`dur="32.000s" fill="freeze"`)
+    expect run_command("A:2 B:1 --beat 0s").exit_code == 2
+  })
+}
+
+test "a folder that can't be written ends the command with 3" with scenarios {
+  with_tool(() => {
+    failed = run_command("A:2 B:1 -o class.csv")
+    expect failed.exit_code == 3 and failed.stdout == "" and failed.stderr.contains("class.csv")
   })
 }

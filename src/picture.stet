@@ -1,0 +1,68 @@
+// Puts the lanes together as one animated SVG.
+import markup
+import ./animation { Playback }
+import ./lane_art
+import ./layout { Layout, cell_width }
+import ./race { Race }
+import ./suitcase_art
+import ./timeline { tick_of, ticks_per_beat }
+
+const style: Html = embed "style.html"
+
+const margin = 16
+const header_height = 84
+const card_padding = 10
+const card_gap = 8
+const left_panel_width = 290
+const right_panel_width = 220
+const beats_after_finish = 10
+
+// A race of more suitcases than this would be too small to read if it were shrunk to fit a window.
+const most_that_fit_a_window = 24
+
+pub data Pace { beat: Duration, repeats: Bool }
+
+fn draw(race: Race, heading: Str, note: Str, pace: Pace) -> Text {
+  last_finish = race.lanes.map(lane => tick_of(lane.total())).max() else panic("a race has a lane")
+  ticks = last_finish + beats_after_finish * ticks_per_beat
+  playback = Playback { ticks, beat: pace.beat, repeats: pace.repeats }
+  drawings = suitcase_art.draw_all(race.suitcases)
+  card_width = left_panel_width + race.suitcases.size * cell_width + right_panel_width
+
+  var cards = List<Html>(), top = header_height
+  for lane in race.lanes {
+    layout = Layout.new(lane.run.floor)
+    card_height = layout.height() + 2 * card_padding
+    cards.push("""
+      <g class="lane" transform="translate({margin} {top})">
+      <rect class="card" width="{card_width}" height="{card_height}" rx="12"/>
+      <text class="method" x="20" y="42">{lane.run.method.title}</text>
+      <text class="idea" x="20" y="64">{lane.run.method.idea}</text>
+      <g class="floor" transform="translate({left_panel_width} {card_padding})">
+      {lane_art.draw(lane, layout, drawings, playback)}</g>
+      </g>
+
+      """)
+    top += card_height + card_gap
+  }
+
+  width = card_width + 2 * margin
+  height = top - card_gap + margin
+  shown_width = if race.suitcases.size <= most_that_fit_a_window { "100%" } else { "{width}" }
+  picture: Html = """
+    <svg xmlns="http://www.w3.org/2000/svg" viewBox="0 0 {width} {height}" width="{shown_width}">
+    <title>{heading}</title>
+    {style}<rect class="page" width="{width}" height="{height}"/>
+    <text class="heading" x="{margin + 4}" y="42">{heading}</text>
+    <text class="note" x="{margin + 4}" y="68">{note}</text>
+    {cards}</svg>
+
+    """
+  picture.xml()
+}
+
+pub fn of_race(race: Race, pace: Pace) -> Text {
+  var note = "Weights are in kg. Each comparison or move takes one beat."
+  if race.has_ties() { note += " Badges number equal weights as they arrived." }
+  draw(race, "Sorting the Suitcases", note, pace)
+}

@@ -1,0 +1,21 @@
+<style>
+svg { background: #111a2b }
+text { font-family: "Helvetica Neue", Arial, "Liberation Sans", sans-serif; fill: #e9eef7 }
+.page { fill: #111a2b }
+.card { fill: #1d2a42 }
+.heading { font-size: 30px; font-weight: bold; fill: #ffd23f }
+.note { font-size: 15px; fill: #aebbd3 }
+.method { font-size: 24px; font-weight: bold }
+.idea { font-size: 13px; fill: #aebbd3 }
+.belt { fill: #55657f }
+.rollers { stroke: #1d2a42; stroke-width: 5; stroke-linecap: round; stroke-dasharray: 0 19 }
+.bay { fill: #162136; stroke: #8494b0; stroke-dasharray: 5 4 }
+.sign { font-size: 9px; letter-spacing: 1px; text-anchor: middle; fill: #aebbd3 }
+.handle { fill: none; stroke: #c9d3e4; stroke-width: 2; stroke-linejoin: round }
+.wheels { stroke: #c9d3e4; stroke-width: 6; stroke-linecap: round }
+.tag { fill: #fffaf0 }
+.weight { font-size: 16px; font-weight: bold; text-anchor: middle; fill: #111a2b }
+.owner { font-size: 11px; text-anchor: middle; fill: #111a2b }
+.badge { fill: #4b2fbf; stroke: #fff }
+.turn { font-size: 11px; font-weight: bold; text-anchor: middle; fill: #fff }
+</style>

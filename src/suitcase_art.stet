@@ -1,0 +1,68 @@
+// Draws each suitcase to fit inside one cell. Heavier ones are bigger and redder.
+import markup
+import unicode
+import ./layout { cell_width }
+import ./luggage { Suitcase }
+
+// How far down a cell the wheels touch the ground.
+pub const ground = 52
+
+// Squeezes text that would be wider than `room`, since a picture can't measure its reader's font.
+pub fn fitted_text(text: Str, class: Str, x: Int, y: Int, letter_width: Int, room: Int) -> Html {
+  if unicode.display_width(text) * letter_width <= room {
+    return "<text class='{class}' x='{x}' y='{y}'>{text}</text>"
+  }
+
+  "<text class='{class}' x='{x}' y='{y}' textLength='{room}' lengthAdjust='spacingAndGlyphs'>{text}</text>"
+}
+
+// `heft` runs from 0 for the lightest weight to 100 for the heaviest. `turn` is the suitcase's
+// place among those of the same weight, if there are any.
+fn draw(suitcase: Suitcase, heft: Int, turn: Int?) -> Html {
+  width = 56 + 2 * (heft * 6 / 100)
+  height = 33 + heft * 12 / 100
+  middle = cell_width / 2
+  left = middle - width / 2
+  right = left + width
+  bottom = ground - 2
+  top = bottom - height
+  hue = 190 - heft * 185 / 100
+
+  weight =
+    fitted_text(suitcase.kilograms(), "weight", middle, (top + bottom) / 2 - 1, 9, width - 22)
+  owner =
+    fitted_text(unicode.truncate(suitcase.owner, 11), "owner", middle, bottom - 5, 6, width - 16)
+  badge: Html = if turn is some(number) {
+    digits = fitted_text("{number}", "turn", right - 4, top + 7, 6, 11)
+    "<circle class='badge' cx='{right - 4}' cy='{top + 3}' r='7'/>{digits}"
+  } else {
+    ""
+  }
+
+  """
+    <title>{suitcase.label()}</title>
+    <path class="handle" d="M{middle - 9} {top}v-4h18v4"/>
+    <path class="wheels" d="M{left + 10} {bottom - 1}h1M{right - 11} {bottom - 1}h1"/>
+    <rect x="{left}" y="{top}" width="{width}" height="{height}" rx="6" fill="hsl({hue},72%,66%)" stroke="hsl({hue},50%,30%)"/>
+    <path class="tag" d="M{left + 3} {bottom - 9}l6 -6H{right - 4}v12H{left + 9}z"/>
+    {weight}{owner}{badge}
+    """
+}
+
+// Sizes and colors go by rank, so that close weights still look different.
+pub fn draw_all(suitcases: [Suitcase]) -> List<Html> {
+  var totals = Map<Int, Int>()
+  for suitcase in suitcases { totals.increment(suitcase.weight.units) }
+  weights = totals.keys().sorted()
+
+  var drawings = List<Html>(), seen = Map<Int, Int>()
+  for suitcase in suitcases {
+    grams = suitcase.weight.units
+    seen.increment(grams)
+    rank = weights.partition_point(other => other < grams)
+    heft = if weights.size == 1 { 50 } else { rank * 100 / (weights.size - 1) }
+    drawings.push(draw(suitcase, heft, if totals.get(grams) == 1 { none } else { seen.get(grams) }))
+  }
+
+  drawings
+}
