@@ -1,0 +1,129 @@
+#!/usr/bin/env python3
+"""Plays the built program's pictures as a viewer would, and checks the rules on what's seen.
+
+It knows only the SVG and the printed report, and none of the program's own workings.
+"""
+import bisect
+import itertools
+import os
+import random
+import re
+import subprocess
+import tempfile
+import xml.etree.ElementTree as ElementTree
+
+SVG = "{http://www.w3.org/2000/svg}"
+# No part of a suitcase reaches outside a box of this size.
+BOX_WIDTH, BOX_HEIGHT = 75.9, 59.9
+
+
+def numbers(text):
+    return tuple(float(number) for number in re.findall(r"-?[\d.]+", text))
+
+
+def find_all(element, class_name):
+    return [each for each in element.iter() if class_name in each.get("class", "").split()]
+
+
+def find(element, class_name):
+    (found,) = find_all(element, class_name)
+    return found
+
+
+class Animation:
+    """An animate or animateTransform element. Times are shares of the playback."""
+
+    def __init__(self, element):
+        self.times = [float(time) for time in element.get("keyTimes").split(";")]
+        self.values = [numbers(value) for value in element.get("values").split(";")]
+        self.is_discrete = element.get("calcMode") == "discrete"
+        # A browser ignores an animation that breaks one of these.
+        assert len(self.times) == len(self.values)
+        assert self.times[0] == 0 and self.times[-1] == 1
+        assert all(a < b for a, b in zip(self.times, self.times[1:]))
+
+    def at(self, time):
+        key = bisect.bisect_right(self.times, time) - 1
+        if self.is_discrete or time == 1:
+            return self.values[key]
+        share = (time - self.times[key]) / (self.times[key + 1] - self.times[key])
+        return tuple(a + share * (b - a) for a, b in zip(self.values[key], self.values[key + 1]))
+
+
+def motion(element):
+    (animation,) = element.findall(SVG + "animateTransform")
+    return Animation(animation)
+
+
+class Lane:
+    def __init__(self, element):
+        self.element = element
+        self.method = find(element, "method").text
+        groups = find_all(element, "suitcase")
+        self.labels = [group.find(SVG + "title").text for group in groups]
+        self.weights = [float(re.search(r"\(([\d.]+) kg\)$", label)[1]) for label in self.labels]
+        self.motions = [motion(group) for group in groups]
+        # Nothing else is animated, so nothing can fade a suitcase out.
+        assert not any(list(group.iter(SVG + "animate")) for group in groups)
+
+    def positions(self, time):
+        return [each.at(time) for each in self.motions]
+
+    def order(self, time):
+        positions = self.positions(time)
+        assert len({y for _, y in positions}) == 1, "they should all be on the belt"
+        return sorted(range(len(positions)), key=positions.__getitem__)
+
+    def moments(self):
+        """Each moment at which something changes course, and a few between each two of them."""
+        keys = sorted({time for each in self.motions for time in each.times})
+        return [a + (b - a) * part / 4 for a, b in zip(keys, keys[1:]) for part in range(4)] + [1]
+
+
+def read_lanes(path):
+    root = ElementTree.parse(path).getroot()
+    assert len({each.get("dur") for each in root.iter() if each.get("dur")}) == 1
+    return [Lane(element) for element in find_all(root, "lane")]
+
+
+def check_suitcases(lane, labels):
+    assert lane.labels == labels
+    assert not any(each.is_discrete for each in lane.motions)
+    assert lane.order(0) == list(range(len(labels)))
+    assert [lane.weights[suitcase] for suitcase in lane.order(1)] == sorted(lane.weights)
+
+    card = find(lane.element, "card")
+    left, top = numbers(find(lane.element, "floor").get("transform"))
+    for time in lane.moments():
+        positions = lane.positions(time)
+        for x, y in positions:
+            assert 0 <= left + x <= float(card.get("width")) - BOX_WIDTH
+            assert 0 <= top + y <= float(card.get("height")) - BOX_HEIGHT
+        for (x, y), (other_x, other_y) in itertools.combinations(positions, 2):
+            assert abs(x - other_x) >= BOX_WIDTH or abs(y - other_y) >= BOX_HEIGHT, time
+
+
+def watch(weights):
+    print("watching", weights)
+    arguments = [f"P{index}:{weight}" for index, weight in enumerate(weights)]
+    labels = [f"P{index} ({weight} kg)" for index, weight in enumerate(weights)]
+    with tempfile.TemporaryDirectory(dir=".") as folder:
+        command = [os.environ["PROGRAM"], "--out", folder, *arguments]
+        subprocess.run(command, check=True, capture_output=True, text=True)
+        lanes = read_lanes(f"{folder}/race.svg")
+        assert len(lanes) == 5
+        for lane in lanes:
+            check_suitcases(lane, labels)
+
+
+def main():
+    for weights in [[5], [1, 2], [2, 1], [4, 4], [7.5, 7.5, 0.25], [3] * 6, [1, 2, 3, 4, 5, 6]]:
+        watch(weights)
+    watch(list(range(16, 0, -1)))
+    generator = random.Random(1)
+    for count in range(3, 15):
+        watch([generator.randint(1, count) for _ in range(count)])
+
+
+if __name__ == "__main__":
+    main()
