@@ -36,8 +36,53 @@ fn Playback.element(self, opening: Str, keys: [Key<Text>]) -> Html {
 }
 
 const translation = `animateTransform attributeName="transform" type="translate"`
+const discrete = `calcMode="discrete"`
 
 // Moves the parent element smoothly from each point to the next.
 pub fn Playback.glide(self, keys: [Key<Point>]) -> Html {
   @element(translation, keys.map(key => Key { tick: key.tick, value: key.value.text() }))
+}
+
+// Puts the parent element at each point in turn, with no motion in between.
+pub fn Playback.jump(self, keys: [Key<Point>]) -> Html {
+  @element("{translation} {discrete}", keys.map(key => Key {
+    tick: key.tick,
+    value: key.value.text(),
+  }))
+}
+
+// Gives the parent polyline or polygon each shape in turn.
+pub fn Playback.reshape(self, keys: [Key<List<Point>>]) -> Html {
+  shapes =
+    keys.map(key => Key { tick: key.tick, value: key.value.map(point => point.text()).join(" ") })
+  @element("animate attributeName=\"points\" {discrete}", shapes)
+}
+
+// Shows and hides the parent element.
+pub fn Playback.show(self, keys: [Key<Bool>]) -> Html {
+  opacities: List<Key<Text>> =
+    keys.map(key => Key { tick: key.tick, value: if key.value { "1" } else { "0" } })
+  @element("animate attributeName=\"opacity\" {discrete}", opacities)
+}
+
+pub const reel_width = 18
+pub const reel_height = 34
+
+// A picture with reels needs this once. A nested <svg> would clip them too, but browsers give that
+// a clock of its own, which can drift from the rest.
+pub fn reel_window() -> Html {
+  "<clipPath id='reel-window'><rect width='{reel_width}' height='{reel_height}'/></clipPath>"
+}
+
+// SVG can't animate text, so this shows one of a strip of symbols through a window, as an odometer
+// does. Each key holds a position in `symbols`.
+pub fn Playback.reel(self, symbols: [Str], keys: [Key<Int>]) -> Html {
+  strip: List<Html> = List.filled_by(symbols.size, at => """
+    <text x="{reel_width / 2}" y="{at * reel_height + 26}">{symbols[at]}</text>
+    """)
+  offsets =
+    keys.map(key => Key { tick: key.tick, value: Point { x: 0, y: -key.value * reel_height } })
+  """
+    <g class="reel" clip-path="url(#reel-window)"><g transform="translate(0 {offsets[0].value.y})">{strip}{@jump(offsets)}</g></g>
+    """
 }

@@ -1,6 +1,7 @@
 // Draws a lane's floor, and everything that moves on it.
 import markup
 import ./animation { Key, Playback }
+import ./comparison_art
 import ./layout { Layout, cell_height, cell_width }
 import ./race { Lane }
 import ./suitcase_art { ground }
@@ -43,6 +44,7 @@ fn suitcases(lane: Lane, layout: Layout, drawings: [Html], playback: Playback) -
 pub fn draw(lane: Lane, layout: Layout, drawings: [Html], playback: Playback) -> Html {
   """
     {belt(layout)}{holding_area(layout)}
+    {comparison_art.draw(lane, layout, playback)}
     {suitcases(lane, layout, drawings, playback)}
     """
 }

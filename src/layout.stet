@@ -36,3 +36,8 @@ pub fn Layout.top_of(self, row: Row) -> Int { (row.level - @top.level) * cell_he
 pub fn Layout.corner(self, cell: Cell) -> Point {
   Point { x: cell.column * cell_width, y: @top_of(cell.row) }
 }
+
+pub fn Layout.center(self, cell: Cell) -> Point {
+  corner = @corner(cell)
+  Point { x: corner.x + cell_width / 2, y: corner.y + cell_height / 2 }
+}

@@ -3,6 +3,7 @@ import markup
 import ./animation { Playback }
 import ./lane_art
 import ./layout { Layout, cell_width }
+import ./panels
 import ./race { Race }
 import ./suitcase_art
 import ./timeline { tick_of, ticks_per_beat }
@@ -22,11 +23,22 @@ const most_that_fit_a_window = 24
 
 pub data Pace { beat: Duration, repeats: Bool }
 
+// Every counter has enough digits for the largest count in the race.
+fn counter_places(race: Race) -> Int {
+  var largest = 0
+  for lane in race.lanes {
+    largest = max(largest, max(lane.total().comparisons, lane.total().moves))
+  }
+
+  "{largest}".size
+}
+
 fn draw(race: Race, heading: Str, note: Str, pace: Pace) -> Text {
   last_finish = race.lanes.map(lane => tick_of(lane.total())).max() else panic("a race has a lane")
   ticks = last_finish + beats_after_finish * ticks_per_beat
   playback = Playback { ticks, beat: pace.beat, repeats: pace.repeats }
   drawings = suitcase_art.draw_all(race.suitcases)
+  places = counter_places(race)
   card_width = left_panel_width + race.suitcases.size * cell_width + right_panel_width
 
   var cards = List<Html>(), top = header_height
@@ -36,8 +48,7 @@ fn draw(race: Race, heading: Str, note: Str, pace: Pace) -> Text {
     cards.push("""
       <g class="lane" transform="translate({margin} {top})">
       <rect class="card" width="{card_width}" height="{card_height}" rx="12"/>
-      <text class="method" x="20" y="42">{lane.run.method.title}</text>
-      <text class="idea" x="20" y="64">{lane.run.method.idea}</text>
+      {panels.scoreboard(lane, places, playback)}
       <g class="floor" transform="translate({left_panel_width} {card_padding})">
       {lane_art.draw(lane, layout, drawings, playback)}</g>
       </g>
@@ -52,7 +63,8 @@ fn draw(race: Race, heading: Str, note: Str, pace: Pace) -> Text {
   picture: Html = """
     <svg xmlns="http://www.w3.org/2000/svg" viewBox="0 0 {width} {height}" width="{shown_width}">
     <title>{heading}</title>
-    {style}<rect class="page" width="{width}" height="{height}"/>
+    {style}{animation.reel_window()}
+    <rect class="page" width="{width}" height="{height}"/>
     <text class="heading" x="{margin + 4}" y="42">{heading}</text>
     <text class="note" x="{margin + 4}" y="68">{note}</text>
     {cards}</svg>

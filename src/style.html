@@ -18,4 +18,13 @@ text { font-family: "Helvetica Neue", Arial, "Liberation Sans", sans-serif; fill
 .owner { font-size: 11px; text-anchor: middle; fill: #111a2b }
 .badge { fill: #4b2fbf; stroke: #fff }
 .turn { font-size: 11px; font-weight: bold; text-anchor: middle; fill: #fff }
+.light { fill: #ffd23f }
+.wire { fill: none; stroke: #ffd23f; stroke-width: 3; stroke-linejoin: round }
+.scale circle { fill: #ffd23f }
+.scale text { font-size: 21px; font-weight: bold; text-anchor: middle; fill: #111a2b }
+.counter rect { fill: #0a101c }
+.counter .reel text { font-size: 26px; font-weight: bold; text-anchor: middle }
+.comparisons .reel text { fill: #ffd23f }
+.moves .reel text { fill: #6fd6f0 }
+.unit { font-size: 17px }
 </style>

@@ -13,6 +13,7 @@ import tempfile
 import xml.etree.ElementTree as ElementTree
 
 SVG = "{http://www.w3.org/2000/svg}"
+REEL_HEIGHT = 34
 # No part of a suitcase reaches outside a box of this size.
 BOX_WIDTH, BOX_HEIGHT = 75.9, 59.9
 
@@ -55,6 +56,29 @@ def motion(element):
     return Animation(animation)
 
 
+def visibility(element):
+    (animation,) = element.findall(SVG + "animate")
+    assert animation.get("attributeName") == "opacity"
+    return Animation(animation)
+
+
+class Reel:
+    """A window onto a strip of symbols."""
+
+    def __init__(self, element):
+        self.strip = element.find(SVG + "g")
+        self.motion = motion(self.strip)
+
+    def at(self, time):
+        _, shift = self.motion.at(time)
+        (shown,) = [
+            symbol.text
+            for symbol in self.strip.findall(SVG + "text")
+            if 0 < float(symbol.get("y")) + shift < REEL_HEIGHT
+        ]
+        return shown
+
+
 class Lane:
     def __init__(self, element):
         self.element = element
@@ -82,6 +106,9 @@ class Lane:
 
 def read_lanes(path):
     root = ElementTree.parse(path).getroot()
+    # Everything has to run on one clock, and a browser gives each <svg> its own.
+    assert list(root.iter(SVG + "svg")) == [root]
+    assert float(root.find(f"{SVG}clipPath/{SVG}rect").get("height")) == REEL_HEIGHT
     assert len({each.get("dur") for each in root.iter() if each.get("dur")}) == 1
     return [Lane(element) for element in find_all(root, "lane")]
 
@@ -103,17 +130,60 @@ def check_suitcases(lane, labels):
             assert abs(x - other_x) >= BOX_WIDTH or abs(y - other_y) >= BOX_HEIGHT, time
 
 
+def move_starts(lane):
+    """The moments at which a suitcase sets off, after standing still on a spot."""
+    _, belt = lane.positions(0)[0]
+    spot_rows = {belt} | {float(bay.get("y")) for bay in find_all(lane.element, "bay")}
+    return sorted(
+        time
+        for each in lane.motions
+        for time, here, there in zip(each.times, each.values, each.values[1:])
+        if here != there and here[1] in spot_rows
+    )
+
+
+def comparison_starts(lane):
+    """The moments at which the lights come on. Each has to light two suitcases, with a true sign."""
+    if not find_all(lane.element, "comparison"):
+        return []
+    comparison = find(lane.element, "comparison")
+    lit = visibility(comparison)
+    lights = [motion(light) for light in find_all(comparison, "light")]
+    sign = Reel(find(comparison, "reel"))
+    starts = [time for time, was, now in zip(lit.times[1:], lit.values, lit.values[1:]) if now > was]
+    for time in starts:
+        positions = lane.positions(time)
+        first, second = sorted(light.at(time) for light in lights)
+        assert first != second
+        one, other = (lane.weights[positions.index(spot)] for spot in (first, second))
+        less, greater = "∧∨" if first[0] == second[0] else "<>"
+        assert sign.at(time) == (less if one < other else greater if one > other else "=")
+    return starts
+
+
+def check_counter(lane, name, starts, reported):
+    """The counter goes up at the very moment that each operation is seen to start, and at no other."""
+    reels = [Reel(reel) for reel in find_all(find(lane.element, name), "reel")]
+    for time in {*starts, *(time for reel in reels for time in reel.motion.times)}:
+        reading = int("".join(reel.at(time) for reel in reels))
+        assert reading == bisect.bisect_right(starts, time), (name, time)
+    assert len(starts) == reported
+
+
 def watch(weights):
     print("watching", weights)
     arguments = [f"P{index}:{weight}" for index, weight in enumerate(weights)]
     labels = [f"P{index} ({weight} kg)" for index, weight in enumerate(weights)]
     with tempfile.TemporaryDirectory(dir=".") as folder:
         command = [os.environ["PROGRAM"], "--out", folder, *arguments]
-        subprocess.run(command, check=True, capture_output=True, text=True)
+        report = subprocess.run(command, check=True, capture_output=True, text=True).stdout
         lanes = read_lanes(f"{folder}/race.svg")
         assert len(lanes) == 5
         for lane in lanes:
             check_suitcases(lane, labels)
+            comparisons, moves = re.search(lane.method + r" +(\d+) +(\d+)", report).groups()
+            check_counter(lane, "comparisons", comparison_starts(lane), int(comparisons))
+            check_counter(lane, "moves", move_starts(lane), int(moves))
 
 
 def main():
