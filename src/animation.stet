@@ -65,6 +65,10 @@ pub fn Playback.show(self, keys: [Key<Bool>]) -> Html {
   @element("animate attributeName=\"opacity\" {discrete}", opacities)
 }
 
+pub fn Playback.show_from(self, tick: Int) -> Html {
+  @show([Key { tick: 0, value: false }, Key { tick, value: true }])
+}
+
 pub const reel_width = 18
 pub const reel_height = 34
 

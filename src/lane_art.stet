@@ -4,8 +4,9 @@ import ./animation { Key, Playback }
 import ./comparison_art
 import ./layout { Layout, cell_height, cell_width }
 import ./race { Lane }
+import ./routes { cell_of }
 import ./suitcase_art { ground }
-import ./timeline { journeys }
+import ./timeline { journeys, tick_of }
 
 fn belt(layout: Layout) -> Html {
   top = layout.top_of(:belt) + ground
@@ -26,6 +27,18 @@ fn holding_area(layout: Layout) -> Html {
     """
 }
 
+// At the finish, lights up the two suitcases that the method is accused over.
+fn traded_pair(lane: Lane, layout: Layout, playback: Playback) -> Html {
+  example = lane.accusation else return ""
+  pair = example.lane_pair()
+  lights: List<Html> = [pair.first, pair.second].map(suitcase => {
+    corner = layout.corner(cell_of(lane.run.floor.spots[suitcase]))
+    "<rect class='traded' x='{corner.x}' y='{corner.y - 3}' width='{cell_width}' height='{cell_height}' rx='9'/>"
+  })
+
+  "<g opacity='0'>{playback.show_from(tick_of(lane.total()))}{lights}</g>"
+}
+
 // Each suitcase is one element, which is moved but never hidden or copied.
 fn suitcases(lane: Lane, layout: Layout, drawings: [Html], playback: Playback) -> List<Html> {
   var groups = List<Html>()
@@ -44,7 +57,7 @@ fn suitcases(lane: Lane, layout: Layout, drawings: [Html], playback: Playback) -
 pub fn draw(lane: Lane, layout: Layout, drawings: [Html], playback: Playback) -> Html {
   """
     {belt(layout)}{holding_area(layout)}
-    {comparison_art.draw(lane, layout, playback)}
+    {comparison_art.draw(lane, layout, playback)}{traded_pair(lane, layout, playback)}
     {suitcases(lane, layout, drawings, playback)}
     """
 }

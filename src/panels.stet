@@ -1,8 +1,10 @@
 // Draws the panels beside a lane's floor.
 import markup
-import ./animation { Key, Playback, reel_height, reel_width }
-import ./race { Lane }
-import ./timeline { readings }
+import ./animation { Key, Playback, Point, reel_height, reel_width }
+import ./race { Lane, Race }
+import ./suitcase_art { fitted_text, short_name }
+import ./tally { Tally }
+import ./timeline { readings, tick_of }
 
 const digits: [Str] = ["0", "1", "2", "3", "4", "5", "6", "7", "8", "9"]
 
@@ -32,5 +34,48 @@ pub fn scoreboard(lane: Lane, places: Int, playback: Playback) -> Html {
     <text class="idea" x="20" y="64">{lane.run.method.idea}</text>
     {counter("comparisons", readings(lane, tally => tally.comparisons), places, 88, playback)}
     {counter("moves", readings(lane, tally => tally.moves), places, 130, playback)}
+    """
+}
+
+const track_length = 160
+
+// A runner heads for the flag, and gets there as the lane finishes.
+fn track(lane: Lane, playback: Playback) -> Html {
+  var keys: List<Key<Point>> = [Key { tick: 0, value: Point { x: 0, y: 0 } }]
+  if lane.total().work() > 0 {
+    keys.push(Key { tick: tick_of(Tally {}), value: Point { x: 0, y: 0 } })
+  }
+
+  keys.push(Key { tick: tick_of(lane.total()), value: Point { x: track_length, y: 0 } })
+  """
+    <g transform="translate(32 40)"><path class="track" d="M0 0h{track_length}v-26"/>
+    <path class="flag" d="M{track_length} -26h5v15h-5zm10 0h5v15h-5zm-10 5h20v5h-20z"/>
+    <circle class="runner" r="6">{playback.glide(keys)}</circle></g>
+    """
+}
+
+fn verdict(race: Race, lane: Lane) -> Html {
+  example = lane.accusation else {
+    if not race.has_ties() { return "" }
+    return "<text class='verdict kept' x='112' y='150'>Equal weights kept in order</text>"
+  }
+
+  pair = example.lane_pair()
+  passed =
+    "{short_name(race.suitcases[pair.second])} passed {short_name(race.suitcases[pair.first])}"
+  """
+    <text class="verdict reordered" x="112" y="150">Equal weights reordered</text>
+    {fitted_text(passed, "detail", 112, 172, 7, 190)}
+    """
+}
+
+// The lane's progress, and once it's done, its place and what became of equal weights.
+pub fn finish(race: Race, lane: Lane, playback: Playback) -> Html {
+  place = if race.lanes.size > 1 { race.place(lane) } else { "Done" }
+  """
+    {track(lane, playback)}
+    <g class="result" opacity="0">{playback.show_from(tick_of(lane.total()))}
+    <circle class="medal medal-{place}" cx="112" cy="94" r="32"/><text class="place" x="112" y="101">{place}</text>
+    {verdict(race, lane)}</g>
     """
 }

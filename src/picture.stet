@@ -51,6 +51,7 @@ fn draw(race: Race, heading: Str, note: Str, pace: Pace) -> Text {
       {panels.scoreboard(lane, places, playback)}
       <g class="floor" transform="translate({left_panel_width} {card_padding})">
       {lane_art.draw(lane, layout, drawings, playback)}</g>
+      <g transform="translate({card_width - right_panel_width} 0)">{panels.finish(race, lane, playback)}</g>
       </g>
 
       """)

@@ -27,4 +27,16 @@ text { font-family: "Helvetica Neue", Arial, "Liberation Sans", sans-serif; fill
 .comparisons .reel text { fill: #ffd23f }
 .moves .reel text { fill: #6fd6f0 }
 .unit { font-size: 17px }
+.track { fill: none; stroke: #55657f; stroke-width: 3; stroke-linecap: round; stroke-linejoin: round }
+.flag { fill: #e9eef7; fill-rule: evenodd }
+.runner { fill: #ffd23f }
+.medal { fill: #8494b0; stroke: #e9eef7; stroke-width: 2 }
+.medal-1st, .medal-Done { fill: #ffd23f }
+.medal-2nd { fill: #d5dce8 }
+.medal-3rd { fill: #dd9a5b }
+.place { font-size: 21px; font-weight: bold; text-anchor: middle; fill: #111a2b }
+.verdict { font-size: 14px; font-weight: bold; text-anchor: middle }
+.kept { fill: #7ee2a0 }
+.reordered, .traded { fill: #ff6fb5 }
+.detail { font-size: 14px; text-anchor: middle }
 </style>

@@ -16,6 +16,9 @@ pub fn fitted_text(text: Str, class: Str, x: Int, y: Int, letter_width: Int, roo
   "<text class='{class}' x='{x}' y='{y}' textLength='{room}' lengthAdjust='spacingAndGlyphs'>{text}</text>"
 }
 
+// The owner's name, cut to what a tag can hold.
+pub fn short_name(suitcase: Suitcase) -> Text { unicode.truncate(suitcase.owner, 11) }
+
 // `heft` runs from 0 for the lightest weight to 100 for the heaviest. `turn` is the suitcase's
 // place among those of the same weight, if there are any.
 fn draw(suitcase: Suitcase, heft: Int, turn: Int?) -> Html {
@@ -30,8 +33,7 @@ fn draw(suitcase: Suitcase, heft: Int, turn: Int?) -> Html {
 
   weight =
     fitted_text(suitcase.kilograms(), "weight", middle, (top + bottom) / 2 - 1, 9, width - 22)
-  owner =
-    fitted_text(unicode.truncate(suitcase.owner, 11), "owner", middle, bottom - 5, 6, width - 16)
+  owner = fitted_text(short_name(suitcase), "owner", middle, bottom - 5, 6, width - 16)
   badge: Html = if turn is some(number) {
     digits = fitted_text("{number}", "turn", right - 4, top + 7, 6, 11)
     "<circle class='badge' cx='{right - 4}' cy='{top + 3}' r='7'/>{digits}"

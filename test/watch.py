@@ -170,6 +170,26 @@ def check_counter(lane, name, starts, reported):
     assert len(starts) == reported
 
 
+def check_verdict(lane):
+    """Returns whether the lane accuses its method, which it must just if equal weights traded."""
+    order = lane.order(1)
+    has_traded = order != sorted(range(len(order)), key=lane.weights.__getitem__)
+    has_ties = len(set(lane.weights)) < len(lane.weights)
+    assert bool(find_all(lane.element, "reordered")) == has_traded
+    assert bool(find_all(lane.element, "kept")) == (has_ties and not has_traded)
+
+    last_step = max(move_starts(lane) + comparison_starts(lane), default=0)
+    result = visibility(find(lane.element, "result"))
+    assert result.at(last_step) == (0,) and result.at(1) == (1,)
+    if has_traded:
+        columns = sorted(float(light.get("x")) for light in find_all(lane.element, "traded"))
+        left, right = ([x for x, _ in lane.positions(1)].index(column) for column in columns)
+        assert lane.weights[left] == lane.weights[right] and left > right
+        passed = " passed ".join(lane.labels[suitcase].split()[0] for suitcase in (left, right))
+        assert find(lane.element, "detail").text == passed
+    return has_traded
+
+
 def watch(weights):
     print("watching", weights)
     arguments = [f"P{index}:{weight}" for index, weight in enumerate(weights)]
@@ -184,6 +204,7 @@ def watch(weights):
             comparisons, moves = re.search(lane.method + r" +(\d+) +(\d+)", report).groups()
             check_counter(lane, "comparisons", comparison_starts(lane), int(comparisons))
             check_counter(lane, "moves", move_starts(lane), int(moves))
+            assert check_verdict(lane) == (f"{lane.method} put " in report)
 
 
 def main():
