@@ -65,16 +65,38 @@ fn entrants(options: Options) -> List<Method> {
   if options.methods.is_empty() { copy Method.all } else { Set.of(options.methods).keys() }
 }
 
-fn save_pictures(race: Race, folder: Path, pace: Pace) {
+fn example_path(folder: Path, method: Method) -> Path { "{folder}/{method.name}-example.svg" }
+
+// Returns the paths that it saved. The examples go first, so that a run that's cut short can't
+// leave a race that accuses a method without one.
+fn save_pictures(race: Race, folder: Path, pace: Pace) -> List<Path> {
   io.make_folders(folder)
-  io.save("{folder}/race.svg", picture.of_race(race, pace))
+  var saved = List<Path>(), accused = List<Method>()
+  for lane in race.lanes {
+    example = lane.accusation else continue
+    path = example_path(folder, lane.run.method)
+    io.save(path, picture.of_example(race, example, pace))
+    saved.push(path)
+    accused.push(lane.run.method)
+  }
+
+  race_path: Path = "{folder}/race.svg"
+  io.save(race_path, picture.of_race(race, pace))
+  saved.insert(0, race_path)
+
+  // An example that's left from other luggage would look as if it belonged to this race.
+  for method in Method.all {
+    if not accused.has(method) { io.remove(example_path(folder, method)) }
+  }
+
+  saved
 }
 
 fn run(options: Options) {
   race = Race.new(read_luggage(options), entrants(options))
   folder: Path = if options.out is some(out) { out.path() } else { "race" }
   pace = Pace { beat: options.beat, repeats: not options.once }
-  save_pictures(race, folder, pace) catch e { fail lost_output("{e}") }
+  saved = save_pictures(race, folder, pace) catch e { fail lost_output("{e}") }
 
   io.with_stdout(print => {
     if options.steps {
@@ -85,6 +107,9 @@ fn run(options: Options) {
     for lane in race.lanes {
       if lane.accusation is some(example) { print("\n{report.accusation(example)}") }
     }
+
+    print("\n")
+    for path in saved { print("Saved {path}\n") }
   }) catch e {
     fail lost_output("{e}")
   }

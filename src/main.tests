@@ -1,5 +1,5 @@
 // These tests run the real main on a simulated machine.
-import server/scenarios { CommandResult, read_file, run_command }
+import server/scenarios { CommandResult, read_file, run_command, write_file }
 
 fn with_tool(scene: fn()) {
   files = [("class.csv", "owner,weight\nAna,12\nBen,12\nCy,7.5\n".bytes)]
@@ -67,7 +67,7 @@ test "--steps lists each comparison and move with the counters" with scenarios {
 
 test "only the method that reordered equal weights is accused, with an example" with scenarios {
   with_tool(() => {
-    expect run_command("Ana:12 Ben:20 Cy:12 Di:7 -m insertion -m selection").stdout.starts_with("""
+    expect run_command("Ana:12 Ben:20 Cy:12 Di:7 -m insertion -m selection").stdout == """
       Place  Method          Comparisons  Moves  Equal weights
       2nd    Insertion sort            6      8  kept in order
       1st    Selection sort            6      6  reordered
@@ -75,7 +75,11 @@ test "only the method that reordered equal weights is accused, with an example" 
       Selection sort put #3 Cy (12 kg) ahead of #1 Ana (12 kg). It does so with just these 3:
         before  #1 Ana (12 kg), #3 Cy (12 kg), #4 Di (7 kg)
         after   #4 Di (7 kg), #3 Cy (12 kg), #1 Ana (12 kg)
-      """)
+
+      Saved race/race.svg
+      Saved race/selection-example.svg
+
+      """
   })
 }
 
@@ -113,5 +117,18 @@ test "a folder that can't be written ends the command with 3" with scenarios {
   with_tool(() => {
     failed = run_command("A:2 B:1 -o class.csv")
     expect failed.exit_code == 3 and failed.stdout == "" and failed.stderr.contains("class.csv")
+  })
+}
+
+test "an example from an earlier race is removed, and other files are left alone" with scenarios {
+  with_tool(() => {
+    expect run_command("-f class.csv").exit_code == 0
+    expect saved("race/heap-example.svg").contains("Heap sort reorders equal weights")
+    expect read_file("race/merge-example.svg") is none
+
+    write_file("race/lesson-example.svg", "mine")
+    expect run_command("Ana:1 Ben:2 -m merge").exit_code == 0
+    expect read_file("race/heap-example.svg") is none
+    expect saved("race/lesson-example.svg") == "mine"
   })
 }

@@ -4,8 +4,9 @@ import ./animation { Playback }
 import ./lane_art
 import ./layout { Layout, cell_width }
 import ./panels
-import ./race { Race }
-import ./suitcase_art
+import ./race { Lane, Race }
+import ./reordering { Example }
+import ./suitcase_art { fitted_text, short_name }
 import ./timeline { tick_of, ticks_per_beat }
 
 const style: Html = embed "style.html"
@@ -33,11 +34,10 @@ fn counter_places(race: Race) -> Int {
   "{largest}".size
 }
 
-fn draw(race: Race, heading: Str, note: Str, pace: Pace) -> Text {
+fn draw(race: Race, drawings: [Html], heading: Str, note: Str, pace: Pace) -> Text {
   last_finish = race.lanes.map(lane => tick_of(lane.total())).max() else panic("a race has a lane")
   ticks = last_finish + beats_after_finish * ticks_per_beat
   playback = Playback { ticks, beat: pace.beat, repeats: pace.repeats }
-  drawings = suitcase_art.draw_all(race.suitcases)
   places = counter_places(race)
   card_width = left_panel_width + race.suitcases.size * cell_width + right_panel_width
 
@@ -67,7 +67,7 @@ fn draw(race: Race, heading: Str, note: Str, pace: Pace) -> Text {
     {style}{animation.reel_window()}
     <rect class="page" width="{width}" height="{height}"/>
     <text class="heading" x="{margin + 4}" y="42">{heading}</text>
-    <text class="note" x="{margin + 4}" y="68">{note}</text>
+    {fitted_text(note, "note", margin + 4, 68, 7, card_width)}
     {cards}</svg>
 
     """
@@ -77,5 +77,20 @@ fn draw(race: Race, heading: Str, note: Str, pace: Pace) -> Text {
 pub fn of_race(race: Race, pace: Pace) -> Text {
   var note = "Weights are in kg. Each comparison or move takes one beat."
   if race.has_ties() { note += " Badges number equal weights as they arrived." }
-  draw(race, "Sorting the Suitcases", note, pace)
+  draw(race, suitcase_art.draw_all(race.suitcases), "Sorting the Suitcases", note, pace)
+}
+
+// An example is a race with one lane, which plays the very run that the example was found in. Its
+// suitcases look as they do in the full race.
+pub fn of_example(race: Race, example: Example, pace: Pace) -> Text {
+  drawings = suitcase_art.draw_all(race.suitcases)
+  suitcases = example.run.floor.suitcases
+  (first, second) = (suitcases[example.pair.first], suitcases[example.pair.second])
+  draw(
+    Race { suitcases, lanes: [Lane.new(example.run)] },
+    example.kept.map(suitcase => drawings[suitcase]),
+    "{example.run.method.title} reorders equal weights",
+    "{short_name(first)} arrives before {short_name(second)}, and both cases weigh {first.kilograms()} kg. Watch which ends up first.",
+    pace,
+  )
 }

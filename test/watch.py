@@ -9,7 +9,6 @@ import os
 import random
 import re
 import subprocess
-import tempfile
 import xml.etree.ElementTree as ElementTree
 
 SVG = "{http://www.w3.org/2000/svg}"
@@ -161,13 +160,12 @@ def comparison_starts(lane):
     return starts
 
 
-def check_counter(lane, name, starts, reported):
+def check_counter(lane, name, starts):
     """The counter goes up at the very moment that each operation is seen to start, and at no other."""
     reels = [Reel(reel) for reel in find_all(find(lane.element, name), "reel")]
     for time in {*starts, *(time for reel in reels for time in reel.motion.times)}:
         reading = int("".join(reel.at(time) for reel in reels))
         assert reading == bisect.bisect_right(starts, time), (name, time)
-    assert len(starts) == reported
 
 
 def check_verdict(lane):
@@ -190,21 +188,38 @@ def check_verdict(lane):
     return has_traded
 
 
+def check_lane(lane, labels):
+    """Returns the lane's final counts, and whether it accuses its method."""
+    check_suitcases(lane, labels)
+    comparisons, moves = comparison_starts(lane), move_starts(lane)
+    check_counter(lane, "comparisons", comparisons)
+    check_counter(lane, "moves", moves)
+    return len(comparisons), len(moves), check_verdict(lane)
+
+
+def check_example(path, accused):
+    (lane,) = read_lanes(path)
+    assert lane.method == accused.method and len(lane.labels) <= 3
+    _, _, has_traded = check_lane(lane, [label for label in accused.labels if label in lane.labels])
+    assert has_traded
+    assert find(lane.element, "detail").text == find(accused.element, "detail").text
+
+
 def watch(weights):
+    """Every race goes in the same folder, so an example that's left from the last one is noticed."""
     print("watching", weights)
     arguments = [f"P{index}:{weight}" for index, weight in enumerate(weights)]
     labels = [f"P{index} ({weight} kg)" for index, weight in enumerate(weights)]
-    with tempfile.TemporaryDirectory(dir=".") as folder:
-        command = [os.environ["PROGRAM"], "--out", folder, *arguments]
-        report = subprocess.run(command, check=True, capture_output=True, text=True).stdout
-        lanes = read_lanes(f"{folder}/race.svg")
-        assert len(lanes) == 5
-        for lane in lanes:
-            check_suitcases(lane, labels)
-            comparisons, moves = re.search(lane.method + r" +(\d+) +(\d+)", report).groups()
-            check_counter(lane, "comparisons", comparison_starts(lane), int(comparisons))
-            check_counter(lane, "moves", move_starts(lane), int(moves))
-            assert check_verdict(lane) == (f"{lane.method} put " in report)
+    report = subprocess.check_output([os.environ["PROGRAM"], *arguments], text=True)
+    lanes = read_lanes("race/race.svg")
+    assert len(lanes) == 5
+    for lane in lanes:
+        comparisons, moves, has_traded = check_lane(lane, labels)
+        assert re.search(f"{lane.method} +{comparisons} +{moves} ", report)
+        example = f"race/{lane.method.split()[0].lower()}-example.svg"
+        assert has_traded == (f"{lane.method} put " in report) == os.path.exists(example)
+        if has_traded:
+            check_example(example, lane)
 
 
 def main():
