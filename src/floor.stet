@@ -18,6 +18,9 @@ pub type Step =
   | carry(Trip)       // to an empty spot
   | swap(Trip, Trip)  // two suitcases on the belt take each other's spots
 
+// From this step on, the method is working on the columns from `start` up to `end`.
+pub data Focus { step: Size, start: Size, end: Size }
+
 // Where a suitcase ends up if these steps are played back from the start.
 pub spec fn spot_after(steps: [Step], suitcase: Size) -> Spot {
   last = steps.last() else return belt(suitcase)
@@ -58,6 +61,7 @@ pub type Floor {
   pub readonly suitcases: List<Suitcase>,
   pub readonly spots: List<Spot>,  // by suitcase
   pub readonly steps: List<Step>,
+  pub readonly focuses: List<Focus>,
   occupants: Map<Spot, Size>,
 }
   claim @spots.size == @suitcases.size
@@ -77,7 +81,7 @@ pub fn Floor.new(take suitcases: List<Suitcase>) -> Floor {
     occupants[belt(suitcase)] = suitcase
   }
 
-  Floor { suitcases, spots, steps: [], occupants }
+  Floor { suitcases, spots, steps: [], focuses: [], occupants }
 }
 
 pub fn Floor.size(self) -> Size { @suitcases.size }
@@ -86,6 +90,13 @@ pub fn Floor.suitcase_at(self, spot: Spot) -> Size {
   claim result < @spots.size and @spots[result] == spot
 
   @occupants.get(spot) else panic("a method only reaches for a spot that has a suitcase")
+}
+
+// This is only a hint for the viewer, so it doesn't count as work.
+pub fn Floor.focus_on(edit self, start: Size, end: Size) {
+  require start <= end <= @size()
+
+  @focuses.push(Focus { step: @steps.size, start, end })
 }
 
 // Compares the suitcases on two spots.

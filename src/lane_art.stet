@@ -1,12 +1,37 @@
 // Draws a lane's floor, and everything that moves on it.
 import markup
-import ./animation { Key, Playback }
+import ./animation { Key, Playback, Point }
 import ./comparison_art
 import ./layout { Layout, cell_height, cell_width }
 import ./race { Lane }
 import ./routes { cell_of }
 import ./suitcase_art { ground }
 import ./timeline { journeys, tick_of }
+
+// Shades the part of the lane that the method is working on, until it finishes.
+fn focus(lane: Lane, layout: Layout, playback: Playback) -> Html {
+  var keys: List<Key<List<Point>>> = [Key { tick: 0, value: shade(layout, 0, 0) }]
+  for part in lane.run.floor.focuses {
+    if part.step == lane.run.floor.steps.size { break }
+    keys.push(Key {
+      tick: tick_of(lane.tallies[part.step]),
+      value: shade(layout, part.start, part.end),
+    })
+  }
+
+  keys.push(Key { tick: tick_of(lane.total()), value: shade(layout, 0, 0) })
+  "<polygon class='focus'>{playback.reshape(keys)}</polygon>"
+}
+
+fn shade(layout: Layout, start: Size, end: Size) -> List<Point> {
+  (left, right, top, bottom) = (start * cell_width, end * cell_width, -5, layout.height() + 5)
+  [
+    Point { x: left, y: top },
+    Point { x: right, y: top },
+    Point { x: right, y: bottom },
+    Point { x: left, y: bottom },
+  ]
+}
 
 fn belt(layout: Layout) -> Html {
   top = layout.top_of(:belt) + ground
@@ -56,7 +81,7 @@ fn suitcases(lane: Lane, layout: Layout, drawings: [Html], playback: Playback) -
 
 pub fn draw(lane: Lane, layout: Layout, drawings: [Html], playback: Playback) -> Html {
   """
-    {belt(layout)}{holding_area(layout)}
+    {focus(lane, layout, playback)}{belt(layout)}{holding_area(layout)}
     {comparison_art.draw(lane, layout, playback)}{traded_pair(lane, layout, playback)}
     {suitcases(lane, layout, drawings, playback)}
     """

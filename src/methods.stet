@@ -51,6 +51,7 @@ pub fn Method.run(self, suitcases: [Suitcase]) -> Run {
 fn insertion_sort(edit floor: Floor) {
   bay = holding(floor.size() / 2)
   for next in 1..floor.size() {
+    floor.focus_on(0, next + 1)
     if not floor.is_heavier(belt(next - 1), belt(next)) { continue }
     floor.carry(belt(next), bay)
     var gap = next
@@ -66,6 +67,7 @@ fn insertion_sort(edit floor: Floor) {
 
 fn selection_sort(edit floor: Floor) {
   for front in 0..floor.size() - 1 {
+    floor.focus_on(front, floor.size())
     var lightest = front
     for column in front + 1..floor.size() {
       if floor.is_heavier(belt(lightest), belt(column)) { lightest = column }
@@ -83,6 +85,7 @@ fn merge_sort(edit floor: Floor, start: Size, end: Size) {
   merge_sort(edit floor, start, middle)
   merge_sort(edit floor, middle, end)
 
+  floor.focus_on(start, end)
   for column in start..end { floor.carry(belt(column), holding(column)) }
   var left = start, right = middle
   for column in start..end {
@@ -99,9 +102,11 @@ fn merge_sort(edit floor: Floor, start: Size, end: Size) {
 
 fn heap_sort(edit floor: Floor) {
   size = floor.size()
+  floor.focus_on(0, size)
   for root in reverse 0..size / 2 { sift_down(edit floor, root, size) }
   for end in reverse 1..size {
     floor.swap(0, end)
+    floor.focus_on(0, end)
     sift_down(edit floor, 0, end)
   }
 }
@@ -130,6 +135,7 @@ fn quick_sort(edit floor: Floor) {
 
 // Lomuto's partition, around the last suitcase. Returns the column where that one ends up.
 fn partition(edit floor: Floor, start: Size, end: Size) -> Size {
+  floor.focus_on(start, end)
   last = end - 1
   var first_heavier = start
   for column in start..last {

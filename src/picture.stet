@@ -12,7 +12,7 @@ import ./timeline { tick_of, ticks_per_beat }
 const style: Html = embed "style.html"
 
 const margin = 16
-const header_height = 84
+const header_height = 100
 const card_padding = 10
 const card_gap = 8
 const left_panel_width = 290
@@ -34,7 +34,7 @@ fn counter_places(race: Race) -> Int {
   "{largest}".size
 }
 
-fn draw(race: Race, drawings: [Html], heading: Str, note: Str, pace: Pace) -> Text {
+fn draw(race: Race, drawings: [Html], heading: Str, notes: [Text], pace: Pace) -> Text {
   last_finish = race.lanes.map(lane => tick_of(lane.total())).max() else panic("a race has a lane")
   ticks = last_finish + beats_after_finish * ticks_per_beat
   playback = Playback { ticks, beat: pace.beat, repeats: pace.repeats }
@@ -61,13 +61,17 @@ fn draw(race: Race, drawings: [Html], heading: Str, note: Str, pace: Pace) -> Te
   width = card_width + 2 * margin
   height = top - card_gap + margin
   shown_width = if race.suitcases.size <= most_that_fit_a_window { "100%" } else { "{width}" }
+  note_lines = List.filled_by(
+    notes.size,
+    line => fitted_text(notes[line], "note", margin + 4, 66 + 20 * line, 7, card_width),
+  )
   picture: Html = """
     <svg xmlns="http://www.w3.org/2000/svg" viewBox="0 0 {width} {height}" width="{shown_width}">
     <title>{heading}</title>
     {style}{animation.reel_window()}
     <rect class="page" width="{width}" height="{height}"/>
     <text class="heading" x="{margin + 4}" y="42">{heading}</text>
-    {fitted_text(note, "note", margin + 4, 68, 7, card_width)}
+    {note_lines}
     {cards}</svg>
 
     """
@@ -75,9 +79,10 @@ fn draw(race: Race, drawings: [Html], heading: Str, note: Str, pace: Pace) -> Te
 }
 
 pub fn of_race(race: Race, pace: Pace) -> Text {
-  var note = "Weights are in kg. Each comparison or move takes one beat."
-  if race.has_ties() { note += " Badges number equal weights as they arrived." }
-  draw(race, suitcase_art.draw_all(race.suitcases), "Sorting the Suitcases", note, pace)
+  var key = "The pale band is the part being sorted."
+  if race.has_ties() { key += " Badges number equal weights as they arrived." }
+  notes: List<Text> = ["Weights are in kg. Each comparison or move takes one beat.", key]
+  draw(race, suitcase_art.draw_all(race.suitcases), "Sorting the Suitcases", notes, pace)
 }
 
 // An example is a race with one lane, which plays the very run that the example was found in. Its
@@ -90,7 +95,10 @@ pub fn of_example(race: Race, example: Example, pace: Pace) -> Text {
     Race { suitcases, lanes: [Lane.new(example.run)] },
     example.kept.map(suitcase => drawings[suitcase]),
     "{example.run.method.title} reorders equal weights",
-    "{short_name(first)} arrives before {short_name(second)}, and both cases weigh {first.kilograms()} kg. Watch which ends up first.",
+    [
+      "Both cases weigh {first.kilograms()} kg, and {short_name(first)} arrives before {short_name(second)}.",
+      "Watch which one ends up first.",
+    ],
     pace,
   )
 }

@@ -7,6 +7,7 @@ text { font-family: "Helvetica Neue", Arial, "Liberation Sans", sans-serif; fill
 .note { font-size: 15px; fill: #aebbd3 }
 .method { font-size: 24px; font-weight: bold }
 .idea { font-size: 13px; fill: #aebbd3 }
+.focus { fill: #2f456e }
 .belt { fill: #55657f }
 .rollers { stroke: #1d2a42; stroke-width: 5; stroke-linecap: round; stroke-dasharray: 0 19 }
 .bay { fill: #162136; stroke: #8494b0; stroke-dasharray: 5 4 }

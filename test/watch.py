@@ -188,9 +188,23 @@ def check_verdict(lane):
     return has_traded
 
 
+def check_focus(lane):
+    """Whatever is compared is inside the band, which is gone before the start and at the finish."""
+    band = Animation(find(lane.element, "focus").find(SVG + "animate"))
+    assert all(band.at(time)[0] == band.at(time)[2] for time in (0, 1))
+    lights = [motion(light) for light in find_all(lane.element, "light")]
+    # Insertion sort's one bay stays in the middle of the lane, wherever the band is.
+    bay = find(lane.element, "bay") if len(find_all(lane.element, "bay")) == 1 else None
+    for time in comparison_starts(lane):
+        left, _, right, *_ = band.at(time)
+        for x, y in (light.at(time) for light in lights):
+            assert left <= x < right or (bay is not None and y == float(bay.get("y")))
+
+
 def check_lane(lane, labels):
     """Returns the lane's final counts, and whether it accuses its method."""
     check_suitcases(lane, labels)
+    check_focus(lane)
     comparisons, moves = comparison_starts(lane), move_starts(lane)
     check_counter(lane, "comparisons", comparisons)
     check_counter(lane, "moves", moves)
