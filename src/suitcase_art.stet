@@ -7,9 +7,18 @@ import ./luggage { Suitcase }
 // How far down a cell the wheels touch the ground.
 pub const ground = 52
 
+// Roughly how wide a letter is, in tenths of an average one.
+fn breadth(letter: Char) -> Int {
+  match letter {
+    'm' | 'w' | 'M' | 'W' | '@' | '…' => 17
+    'i' | 'j' | 'l' | 'I' | ' ' | '.' | ',' => 5
+    else => if unicode.is_upper(letter) { 13 } else { 10 * unicode.char_width(letter) }
+  }
+}
+
 // Squeezes text that would be wider than `room`, since a picture can't measure its reader's font.
 pub fn fitted_text(text: Str, class: Str, x: Int, y: Int, letter_width: Int, room: Int) -> Html {
-  if unicode.display_width(text) * letter_width <= room {
+  if text.char_list().sum(breadth) * letter_width <= 10 * room {
     return "<text class='{class}' x='{x}' y='{y}'>{text}</text>"
   }
 
