@@ -1,5 +1,5 @@
-// The floor of one lane: a belt, with a holding area beside it. A sorting method can only weigh and
-// move suitcases through a Floor, which records each step, so no work goes unrecorded.
+// The floor of one lane: a belt, with a holding area beside it. The sorting methods compare and
+// move suitcases through a Floor, which records each step.
 //
 // A suitcase is known by its position in the luggage that the teacher gave.
 import ./luggage { Suitcase }

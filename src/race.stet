@@ -33,6 +33,11 @@ pub fn Lane.total(self) -> Tally {
 pub data Race { suitcases: List<Suitcase>, lanes: List<Lane> }
 
 pub fn Race.new(suitcases: [Suitcase], entrants: [Method]) -> Race {
+  claim result.suitcases == suitcases and result.lanes.size == entrants.size
+  claim every at, lane in result.lanes {
+    lane.run.method == entrants[at] and lane.run.floor.suitcases == suitcases
+  }
+
   Race { suitcases: copy suitcases, lanes: entrants.map(method => Lane.new(method.run(suitcases))) }
 }
 
