@@ -9,11 +9,26 @@
   The example always comes from the teacher's own suitcases.
 
 ## Rules that must always hold
-1. Every suitcase is visible exactly once in each lane, at all times. None vanishes, jumps, leaves
-   its lane or hides behind another.
+1. Every suitcase is visible exactly once in each lane, at all times. From the start to the
+   finish, none vanishes, jumps, leaves its lane or hides behind another.
 2. The counters match the comparisons and moves that have been shown so far.
 3. A method is accused of reordering equal weights only with an example in which it really does.
 4. If equal weights trade order in a lane, I'm told, and I get a small example of it.
 5. Every lane ends with all the suitcases on the belt, from lightest to heaviest.
 6. Each lane does what the method in its title does, so insertion and merge sort never reorder
    equal weights.
+
+## Other rules
+- A picture waits 3 beats before the start and 10 after the last finish. Unless `--once` is given,
+  it then cuts back to the start, with the counters at zero.
+- A counter goes up as its step begins, so a swap adds 2 at once, and takes two beats.
+- A suitcase that's already where a swap would put it doesn't move, and no move is counted.
+- Lanes with the same total of comparisons and moves share a place.
+- Lanes come in the order that their methods were named, and one that's named twice gets one lane.
+- If several pairs trade order in a lane, the example is about the leftmost pair of neighbors that did.
+- "Kept in order" is only about this luggage. With no equal weights, the report says "none".
+- A weight must be above 0. One with more than 3 decimals is refused, since rounding could make a tie.
+- A name can't be blank or hold control characters, but names may repeat. A tag shows up to 11 letters,
+  and its tooltip has the whole name.
+- In a CSV file, blank rows and an `owner,weight` heading are skipped. A file with no suitcases is refused.
+- A race of up to 24 suitcases fits itself to the window. A longer one keeps its size, and scrolls.
