@@ -4,6 +4,7 @@
 It knows only the SVG and the printed report, and none of the program's own workings.
 """
 import bisect
+import collections
 import itertools
 import os
 import random
@@ -15,6 +16,9 @@ SVG = "{http://www.w3.org/2000/svg}"
 REEL_HEIGHT = 34
 # No part of a suitcase reaches outside a box of this size.
 BOX_WIDTH, BOX_HEIGHT = 75.9, 59.9
+
+# What a suitcase shows. `badge` is None if no other suitcase weighs the same.
+Suitcase = collections.namedtuple("Suitcase", "owner weight badge")
 
 
 def numbers(text):
@@ -78,13 +82,20 @@ class Reel:
         return shown
 
 
+def read_suitcase(group):
+    owner, weight = find(group, "owner").text, find(group, "weight").text
+    assert group.find(SVG + "title").text == f"{owner} ({weight} kg)"
+    badge = find(group, "turn").text if find_all(group, "turn") else None
+    return Suitcase(owner, weight, badge)
+
+
 class Lane:
     def __init__(self, element):
         self.element = element
         self.method = find(element, "method").text
         groups = find_all(element, "suitcase")
-        self.labels = [group.find(SVG + "title").text for group in groups]
-        self.weights = [float(re.search(r"\(([\d.]+) kg\)$", label)[1]) for label in self.labels]
+        self.suitcases = [read_suitcase(group) for group in groups]
+        self.weights = [float(suitcase.weight) for suitcase in self.suitcases]
         self.motions = [motion(group) for group in groups]
         # Nothing else is animated, so nothing can fade a suitcase out.
         assert not any(list(group.iter(SVG + "animate")) for group in groups)
@@ -103,19 +114,21 @@ class Lane:
         return [a + (b - a) * part / 4 for a, b in zip(keys, keys[1:]) for part in range(4)] + [1]
 
 
-def read_lanes(path):
+def read_picture(path):
+    """Returns its heading, its notes and its lanes."""
     root = ElementTree.parse(path).getroot()
     # Everything has to run on one clock, and a browser gives each <svg> its own.
     assert list(root.iter(SVG + "svg")) == [root]
     assert float(root.find(f"{SVG}clipPath/{SVG}rect").get("height")) == REEL_HEIGHT
     assert len({each.get("dur") for each in root.iter() if each.get("dur")}) == 1
-    return [Lane(element) for element in find_all(root, "lane")]
+    notes = [note.text for note in find_all(root, "note")]
+    return find(root, "heading").text, notes, [Lane(element) for element in find_all(root, "lane")]
 
 
-def check_suitcases(lane, labels):
-    assert lane.labels == labels
+def check_suitcases(lane, suitcases):
+    assert lane.suitcases == suitcases
     assert not any(each.is_discrete for each in lane.motions)
-    assert lane.order(0) == list(range(len(labels)))
+    assert lane.order(0) == list(range(len(suitcases)))
     assert [lane.weights[suitcase] for suitcase in lane.order(1)] == sorted(lane.weights)
 
     card = find(lane.element, "card")
@@ -162,30 +175,47 @@ def comparison_starts(lane):
 
 def check_counter(lane, name, starts):
     """The counter goes up at the very moment that each operation is seen to start, and at no other."""
-    reels = [Reel(reel) for reel in find_all(find(lane.element, name), "reel")]
+    counter = find(lane.element, name)
+    assert find(counter, "unit").text == name
+    reels = [Reel(reel) for reel in find_all(counter, "reel")]
     for time in {*starts, *(time for reel in reels for time in reel.motion.times)}:
         reading = int("".join(reel.at(time) for reel in reels))
         assert reading == bisect.bisect_right(starts, time), (name, time)
 
 
 def check_verdict(lane):
-    """Returns whether the lane accuses its method, which it must just if equal weights traded."""
+    """Returns the pair that the lane accuses its method over, in the order that they arrived.
+
+    It has to accuse it just if equal weights traded, and over the leftmost neighbors that did.
+    """
     order = lane.order(1)
     has_traded = order != sorted(range(len(order)), key=lane.weights.__getitem__)
     has_ties = len(set(lane.weights)) < len(lane.weights)
+    assert [verdict.text for verdict in find_all(lane.element, "verdict")] == (
+        ["Equal weights reordered"] if has_traded else ["Equal weights kept in order"] * has_ties
+    )
     assert bool(find_all(lane.element, "reordered")) == has_traded
     assert bool(find_all(lane.element, "kept")) == (has_ties and not has_traded)
 
     last_step = max(move_starts(lane) + comparison_starts(lane), default=0)
     result = visibility(find(lane.element, "result"))
     assert result.at(last_step) == (0,) and result.at(1) == (1,)
-    if has_traded:
-        columns = sorted(float(light.get("x")) for light in find_all(lane.element, "traded"))
-        left, right = ([x for x, _ in lane.positions(1)].index(column) for column in columns)
-        assert lane.weights[left] == lane.weights[right] and left > right
-        passed = " passed ".join(lane.labels[suitcase].split()[0] for suitcase in (left, right))
-        assert find(lane.element, "detail").text == passed
-    return has_traded
+    if not has_traded:
+        assert not find_all(lane.element, "traded")
+        return None
+
+    second, first = next(
+        (left, right)
+        for left, right in zip(order, order[1:])
+        if lane.weights[left] == lane.weights[right] and left > right
+    )
+    (lights,) = lane.element.findall(".//*[@class='traded']/..")
+    assert vars(visibility(lights)) == vars(result)
+    columns = sorted(float(light.get("x")) for light in find_all(lights, "traded"))
+    assert columns == [lane.positions(1)[suitcase][0] for suitcase in (second, first)]
+    pair = lane.suitcases[first], lane.suitcases[second]
+    assert find(lane.element, "detail").text == f"{pair[1].owner} passed {pair[0].owner}"
+    return pair
 
 
 def check_focus(lane):
@@ -201,9 +231,9 @@ def check_focus(lane):
             assert left <= x < right or (bay is not None and y == float(bay.get("y")))
 
 
-def check_lane(lane, labels):
-    """Returns the lane's final counts, and whether it accuses its method."""
-    check_suitcases(lane, labels)
+def check_lane(lane, suitcases):
+    """Returns the lane's final counts, and any pair that it accuses its method over."""
+    check_suitcases(lane, suitcases)
     check_focus(lane)
     comparisons, moves = comparison_starts(lane), move_starts(lane)
     check_counter(lane, "comparisons", comparisons)
@@ -211,29 +241,73 @@ def check_lane(lane, labels):
     return len(comparisons), len(moves), check_verdict(lane)
 
 
-def check_example(path, accused):
-    (lane,) = read_lanes(path)
-    assert lane.method == accused.method and len(lane.labels) <= 3
-    _, _, has_traded = check_lane(lane, [label for label in accused.labels if label in lane.labels])
-    assert has_traded
-    assert find(lane.element, "detail").text == find(accused.element, "detail").text
+def check_medal(lane, place):
+    assert find(lane.element, "place").text == place
+    assert find(lane.element, "medal").get("class") == f"medal medal-{place}"
+
+
+def check_example(path, accused, pair):
+    """Returns what the report has to say about this example."""
+    heading, notes, (lane,) = read_picture(path)
+    assert lane.method == accused.method and len(lane.suitcases) <= 3
+    kept = [suitcase for suitcase in accused.suitcases if suitcase in lane.suitcases]
+    _, _, traded = check_lane(lane, kept)
+    assert traded == pair
+    check_medal(lane, "Done")
+
+    first, second = pair
+    assert heading == f"{lane.method} reorders equal weights"
+    assert notes[0] == (
+        f"Both cases weigh {first.weight} kg, and {first.owner} arrives before {second.owner}."
+    )
+
+    def numbered(suitcase):
+        return f"#{accused.suitcases.index(suitcase) + 1} {suitcase.owner} ({suitcase.weight} kg)"
+
+    before, after = (", ".join(numbered(kept[at]) for at in lane.order(time)) for time in (0, 1))
+    return (
+        f"{lane.method} put {numbered(second)} ahead of {numbered(first)}."
+        f" It does so with just these {len(kept)}:\n  before  {before}\n  after   {after}\n"
+    )
+
+
+def luggage(weights):
+    return [
+        Suitcase(
+            owner=f"P{index}",
+            weight=str(weight),
+            badge=str(weights[: index + 1].count(weight)) if weights.count(weight) > 1 else None,
+        )
+        for index, weight in enumerate(weights)
+    ]
+
+
+def race(suitcases):
+    """Returns the report."""
+    arguments = [f"{suitcase.owner}:{suitcase.weight}" for suitcase in suitcases]
+    return subprocess.check_output([os.environ["PROGRAM"], *arguments], text=True)
 
 
 def watch(weights):
     """Every race goes in the same folder, so an example that's left from the last one is noticed."""
     print("watching", weights)
-    arguments = [f"P{index}:{weight}" for index, weight in enumerate(weights)]
-    labels = [f"P{index} ({weight} kg)" for index, weight in enumerate(weights)]
-    report = subprocess.check_output([os.environ["PROGRAM"], *arguments], text=True)
-    lanes = read_lanes("race/race.svg")
+    suitcases = luggage(weights)
+    report = race(suitcases)
+    _, _, lanes = read_picture("race/race.svg")
     assert len(lanes) == 5
-    for lane in lanes:
-        comparisons, moves, has_traded = check_lane(lane, labels)
-        assert re.search(f"{lane.method} +{comparisons} +{moves} ", report)
+    outcomes = [check_lane(lane, suitcases) for lane in lanes]
+    ranking = sorted(comparisons + moves for comparisons, moves, _ in outcomes)
+    for lane, (comparisons, moves, pair) in zip(lanes, outcomes):
+        place = ["1st", "2nd", "3rd", "4th", "5th"][ranking.index(comparisons + moves)]
+        check_medal(lane, place)
+        has_ties = len(set(weights)) < len(weights)
+        verdict = "reordered" if pair else "kept in order" if has_ties else "none"
+        assert re.search(f"^{place} +{lane.method} +{comparisons} +{moves} +{verdict}$", report, re.M)
+
         example = f"race/{lane.method.split()[0].lower()}-example.svg"
-        assert has_traded == (f"{lane.method} put " in report) == os.path.exists(example)
-        if has_traded:
-            check_example(example, lane)
+        assert bool(pair) == (f"{lane.method} put " in report) == os.path.exists(example)
+        if pair:
+            assert check_example(example, lane, pair) in report
 
 
 def main():
