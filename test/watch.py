@@ -16,6 +16,8 @@ SVG = "{http://www.w3.org/2000/svg}"
 REEL_HEIGHT = 34
 # No part of a suitcase reaches outside a box of this size.
 BOX_WIDTH, BOX_HEIGHT = 75.9, 59.9
+# The style sheet may only paint and set type. This script can't follow one that hides or moves.
+PLAIN_STYLE = r"background|fill(-rule)?|stroke(-\w+)?|font-\w+|letter-spacing|text-anchor"
 
 # What a suitcase shows. `badge` is None if no other suitcase weighs the same.
 Suitcase = collections.namedtuple("Suitcase", "owner weight badge")
@@ -32,6 +34,10 @@ def find_all(element, class_name):
 def find(element, class_name):
     (found,) = find_all(element, class_name)
     return found
+
+
+def sizes(element, names):
+    return tuple(float(element.get(name, 0)) for name in names.split())
 
 
 class Animation:
@@ -56,6 +62,7 @@ class Animation:
 
 def motion(element):
     (animation,) = element.findall(SVG + "animateTransform")
+    assert (animation.get("attributeName"), animation.get("type")) == ("transform", "translate")
     return Animation(animation)
 
 
@@ -114,6 +121,20 @@ class Lane:
         return [a + (b - a) * part / 4 for a, b in zip(keys, keys[1:]) for part in range(4)] + [1]
 
 
+def check_page(root):
+    """Each lane has a strip of the page to itself."""
+    for name in re.findall(r"([\w-]+)\s*:", root.find(SVG + "style").text):
+        assert re.fullmatch(PLAIN_STYLE, name), name
+
+    _, _, page_width, page_height = numbers(root.get("viewBox"))
+    bottom = max(float(note.get("y")) for note in find_all(root, "note"))
+    for lane in find_all(root, "lane"):
+        left, top = numbers(lane.get("transform"))
+        width, height = sizes(find(lane, "card"), "width height")
+        assert 0 <= left <= page_width - width and bottom <= top <= page_height - height
+        bottom = top + height
+
+
 def read_picture(path):
     """Returns its heading, its notes and its lanes."""
     root = ElementTree.parse(path).getroot()
@@ -121,8 +142,23 @@ def read_picture(path):
     assert list(root.iter(SVG + "svg")) == [root]
     assert float(root.find(f"{SVG}clipPath/{SVG}rect").get("height")) == REEL_HEIGHT
     assert len({each.get("dur") for each in root.iter() if each.get("dur")}) == 1
+    check_page(root)
     notes = [note.text for note in find_all(root, "note")]
     return find(root, "heading").text, notes, [Lane(element) for element in find_all(root, "lane")]
+
+
+def check_drawings(lane):
+    """The suitcases' bodies and badges fit their boxes, and the floor paints nothing over them."""
+    groups = find_all(lane.element, "suitcase")
+    assert list(find(lane.element, "floor"))[-len(groups) :] == groups
+    for group in groups:
+        (body,) = group.findall(SVG + "rect")
+        x, y, width, height = sizes(body, "x y width height")
+        assert width > BOX_WIDTH / 2 and height > BOX_HEIGHT / 2
+        assert 0 <= x <= BOX_WIDTH - width and 0 <= y <= BOX_HEIGHT - height
+        for badge in find_all(group, "badge"):
+            x, y, radius = sizes(badge, "cx cy r")
+            assert radius <= x <= BOX_WIDTH - radius and radius <= y <= BOX_HEIGHT - radius
 
 
 def check_suitcases(lane, suitcases):
@@ -233,6 +269,7 @@ def check_focus(lane):
 
 def check_lane(lane, suitcases):
     """Returns the lane's final counts, and any pair that it accuses its method over."""
+    check_drawings(lane)
     check_suitcases(lane, suitcases)
     check_focus(lane)
     comparisons, moves = comparison_starts(lane), move_starts(lane)
