@@ -1,0 +1,104 @@
+#!/usr/bin/env python3
+"""Looks at the pixels that Chromium draws, and checks that they show what watch.py takes them to.
+
+watch.py reasons from the markup, so it can't tell that something is covered, cut off or illegible.
+"""
+import os
+import pathlib
+import shutil
+import sys
+
+sys.dont_write_bytecode = True
+import browser
+import watch
+from watch import BOX_HEIGHT, BOX_WIDTH, Suitcase, find, find_all
+
+# What each screenshot leaves out.
+SHOTS = {
+    "whole": "",
+    "wordless": "text { visibility: hidden }",
+    "unlit": ".light, .traded { visibility: hidden }",
+    "suitcases": "svg { background: none; visibility: hidden } .suitcase { visibility: visible }",
+}
+
+
+def look(tab, time):
+    tab.run(f"seek({time})")
+    for name, style in SHOTS.items():
+        tab.run(f"leftOut.textContent = '{style}'")
+        tab.run(f"keep('{name}', '{tab.screenshot()}')")
+    tab.run("leftOut.textContent = ''")
+    return tab.run("look()")
+
+
+def check_suitcase(seen, suitcase, position):
+    assert all(abs(a - b) < 0.1 for a, b in zip(seen["position"], position)), (seen, position)
+    left, top, right, bottom = seen["extent"]
+    assert 0 <= left and right <= BOX_WIDTH and 0 <= top and bottom <= BOX_HEIGHT, seen
+    assert seen["solid"] > BOX_WIDTH * BOX_HEIGHT / 3 and seen["covered"] == 0, seen
+    assert sorted(seen["words"]) == sorted(filter(None, suitcase)), seen
+
+
+def check_lane(seen, lane, time):
+    positions = lane.positions(time)
+    for each, suitcase, position in zip(seen["suitcases"], lane.suitcases, positions, strict=True):
+        check_suitcase(each, suitcase, position)
+    assert int(seen["comparisons"]) == sum(start <= time for start in watch.comparison_starts(lane))
+    assert int(seen["moves"]) == sum(start <= time for start in watch.move_starts(lane))
+
+    lit, result = [], []
+    comparison = find(lane.element, "comparison")
+    if watch.visibility(comparison).at(time) == (1,):
+        lit = [watch.motion(light).at(time) for light in find_all(comparison, "light")]
+        assert seen["sign"] == watch.Reel(find(comparison, "reel")).at(time)
+    if watch.visibility(find(lane.element, "result")).at(time) == (1,):
+        lit = [(float(light.get("x")), positions[0][1]) for light in find_all(lane.element, "traded")]
+        result = [text.text for text in find(lane.element, "result").iter(watch.SVG + "text")]
+    assert [each["is_lit"] for each in seen["suitcases"]] == [spot in lit for spot in positions]
+    assert seen["result"] == result
+
+
+def check_picture(tab, path, stride=1, lap=0):
+    """Looks at the start, the finish, and partway through every `stride`th step."""
+    _, _, lanes = watch.read_picture(path)
+    root = watch.ElementTree.parse(path).getroot()
+    _, _, width, height = map(int, root.get("viewBox").split())
+    tab.open(path, width, height)
+    tab.run(pathlib.Path(__file__).with_name("look.js").read_text())
+
+    beat = watch.visibility(find(lanes[0].element, "comparison")).times[1] / 3
+    starts = {time for lane in lanes for time in watch.move_starts(lane) + watch.comparison_starts(lane)}
+    for time in [beat, *(start + 0.45 * beat for start in sorted(starts)[::stride]), 1 - beat]:
+        print("looking at", path, time)
+        seen = look(tab, lap + time)
+        assert not seen["illegible"] and not seen["stray_ink"], (seen["illegible"], seen["stray_ink"])
+        for each, lane in zip(seen["lanes"], lanes, strict=True):
+            check_lane(each, lane, time)
+
+
+def main():
+    chromium = next(filter(None, map(shutil.which, ["chromium", "chromium-browser"])), None)
+    if chromium is None:
+        pathlib.Path(os.environ["SKIP_FILE"]).write_text("Chromium isn't installed")
+        return
+
+    with browser.open_tab(chromium) as tab:
+        # The smallest suitcase has the widest words, and the largest has a badge.
+        watch.race(
+            [
+                Suitcase("Ana", "2000", "1"),
+                Suitcase("Bartholomew", "2000", "2"),
+                Suitcase("<Zoë & Jo>", "1500", None),
+                Suitcase("WWWWWWWWWWW", "1234.567", None),
+            ]
+        )
+        check_picture(tab, "race/race.svg")
+        check_picture(tab, "race/selection-example.svg", lap=1)
+
+        # This race is too long to fit itself to the window, and its counters have three digits.
+        watch.race(watch.luggage([at * 7 % 13 + 1 for at in range(25)]))
+        check_picture(tab, "race/race.svg", stride=100)
+
+
+if __name__ == "__main__":
+    main()
