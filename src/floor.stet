@@ -32,6 +32,20 @@ pub spec fn spot_after(steps: [Step], suitcase: Size) -> Spot {
   }
 }
 
+// Whether the step is what its name says: a comparison is of two suitcases, a carry goes somewhere,
+// and a swap's two suitcases take each other's spots on the belt.
+pub spec fn is_well_formed(step: Step) -> Bool {
+  match step {
+    :compare(one, other) => one.spot != other.spot
+    :carry(trip) => trip.from != trip.to
+    :swap(one, other) => one.from.area is :belt
+      and other.from.area is :belt
+      and one.from != other.from
+      and one.to == other.from
+      and other.to == one.from
+  }
+}
+
 // Whether the step finds its suitcases where the earlier steps left them.
 spec fn follows_on(step: Step, earlier: [Step], count: Size) -> Bool {
   match step {
@@ -51,10 +65,13 @@ spec fn is_at(suitcase: Size, spot: Spot, steps: [Step], count: Size) -> Bool {
 pub spec fn is_playable(steps: [Step], count: Size) -> Bool {
   last = steps.last() else return true
   earlier = steps[..steps.size - 1]
-  is_playable(earlier, count) and follows_on(last, earlier, count) and every suitcase in 0..count {
-    spot = spot_after(steps, suitcase)
-    spot.column < count and every other in 0..suitcase { spot_after(steps, other) != spot }
-  }
+  is_playable(earlier, count)
+    and is_well_formed(last)
+    and follows_on(last, earlier, count)
+    and every suitcase in 0..count {
+      spot = spot_after(steps, suitcase)
+      spot.column < count and every other in 0..suitcase { spot_after(steps, other) != spot }
+    }
 }
 
 pub type Floor {
@@ -72,8 +89,24 @@ pub type Floor {
   }
   claim every spot, suitcase in @occupants { suitcase < @spots.size and @spots[suitcase] == spot }
 
+// The suitcase on a spot, or -1 if there's none.
+pub spec fn Floor.on(self, spot: Spot) -> Int {
+  if @occupants.get(spot) is some(suitcase) { suitcase } else { -1 }
+}
+
+pub spec fn Floor.is_taken(self, spot: Spot) -> Bool { @on(spot) >= 0 }
+
+// The weight on a spot in grams, or 0 if it's empty.
+pub spec fn Floor.grams_on(self, spot: Spot) -> Int {
+  if @suitcases.get(@on(spot)) is some(suitcase) { suitcase.weight.units } else { 0 }
+}
+
 pub fn Floor.new(take suitcases: List<Suitcase>) -> Floor {
   claim result.suitcases == old suitcases and result.steps.is_empty()
+  claim every spot: Spot {
+    result.on(spot)
+      == if spot.area is :belt and spot.column < result.size() { spot.column } else { -1 }
+  }
 
   var spots = List<Spot>(), occupants = Map<Spot, Size>()
   for suitcase in 0..suitcases.size {
@@ -104,6 +137,8 @@ pub fn Floor.is_heavier(edit self, one: Spot, other: Spot) -> Bool {
   require one != other
   claim @steps.size == (old @steps).size + 1 and (old @steps).is_prefix_of(@steps)
   claim @steps.last() is some(:compare(a, b)) and a.spot == one and b.spot == other
+  claim result == (@grams_on(one) > @grams_on(other))
+  claim @suitcases == old @suitcases and identical(@occupants, old @occupants)
 
   first = Standing { suitcase: @suitcase_at(one), spot: one }
   second = Standing { suitcase: @suitcase_at(other), spot: other }
@@ -117,6 +152,16 @@ pub fn Floor.is_free(self, spot: Spot) -> Bool {
 
 pub fn Floor.carry(edit self, from: Spot, to: Spot) {
   require @is_free(to)
+  claim @steps == old @steps + [:carry(Trip { suitcase: (old self).on(from), from, to })]
+  claim @suitcases == old @suitcases
+  claim every spot: Spot {
+    @on(spot)
+      == if spot == from {
+        -1
+      } else {
+        (old self).on(if spot == to { from } else { spot })
+      }
+  }
 
   suitcase = @suitcase_at(from)
   _ = @occupants.swap_remove(from)
@@ -127,6 +172,14 @@ pub fn Floor.carry(edit self, from: Spot, to: Spot) {
 
 // Swaps the suitcases in two columns of the belt. One that's swapped with itself doesn't move.
 pub fn Floor.swap(edit self, left: Size, right: Size) {
+  claim @steps.size == (old @steps).size + if left == right { 0 } else { 1 }
+  claim @suitcases == old @suitcases
+  claim every spot: Spot {
+    @on(spot) == (old self).on(
+      if spot == belt(left) { belt(right) } else if spot == belt(right) { belt(left) } else { spot }
+    )
+  }
+
   if left == right { return }
   one = Trip { suitcase: @suitcase_at(belt(left)), from: belt(left), to: belt(right) }
   other = Trip { suitcase: @suitcase_at(belt(right)), from: belt(right), to: belt(left) }
