@@ -1,5 +1,5 @@
 // The five sorting methods, each written as work on a Floor.
-import ./floor { Floor, belt, holding }
+import ./floor { Area, Floor, Spot, belt, holding }
 import ./luggage { Suitcase }
 
 pub table Method | title: Str       | idea: Str {
@@ -28,6 +28,7 @@ pub type Run {
       @floor.suitcases[@order[left]].weight <= @floor.suitcases[@order[right]].weight
     }
   }
+  claim if @method is :insertion | :merge { is_stably_sorted(@floor, :belt, 0, @order.size) }
 
 pub fn Method.run(self, suitcases: [Suitcase]) -> Run {
   claim result.method == self and result.floor.suitcases == suitcases
@@ -47,29 +48,125 @@ pub fn Method.run(self, suitcases: [Suitcase]) -> Run {
   Run { method: self, floor, order }
 }
 
-// A suitcase is only lifted off the belt once it's known to be out of place.
-fn insertion_sort(edit floor: Floor) {
-  bay = holding(floor.size() / 2)
-  for next in 1..floor.size() {
-    floor.focus_on(0, next + 1)
-    if not floor.is_heavier(belt(next - 1), belt(next)) { continue }
-    floor.carry(belt(next), bay)
-    var gap = next
-    loop {
-      floor.carry(belt(gap - 1), belt(gap))
-      gap -= 1
-      if gap == 0 or not floor.is_heavier(belt(gap - 1), bay) { break }
-    }
-
-    floor.carry(bay, belt(gap))
+// Every spot on the belt is taken, and the holding area is empty.
+spec fn is_all_on_belt(floor: Floor) -> Bool {
+  every spot: Spot {
+    floor.is_taken(spot) == (spot.area is :belt and spot.column < floor.size())
   }
 }
 
+// From `start` up to `end`, the belt runs from lightest to heaviest.
+spec fn is_sorted(floor: Floor, start: Size, end: Size) -> Bool {
+  every right in start..end {
+    every left in start..right { floor.grams_on(belt(left)) <= floor.grams_on(belt(right)) }
+  }
+}
+
+// The suitcase on one spot is lighter than the other, or weighs the same and arrived first.
+spec fn belongs_before(floor: Floor, one: Spot, other: Spot) -> Bool {
+  floor.grams_on(one) < floor.grams_on(other)
+    or (floor.grams_on(one) == floor.grams_on(other) and floor.on(one) < floor.on(other))
+}
+
+// From `start` up to `end`, the area is sorted, with equal weights in the order that they arrived.
+spec fn is_stably_sorted(floor: Floor, area: Area, start: Size, end: Size) -> Bool {
+  every right in start..end {
+    every left in start..right {
+      belongs_before(floor, Spot { area, column: left }, Spot { area, column: right })
+    }
+  }
+}
+
+// From `start` up to `end`, the belt's suitcases are where they began.
+spec fn is_untouched(floor: Floor, start: Size, end: Size) -> Bool {
+  every column in start..end { floor.on(belt(column)) == column }
+}
+
+// A suitcase is only lifted off the belt once it's known to be out of place.
+fn insertion_sort(edit floor: Floor) {
+  proved require is_all_on_belt(floor) and is_untouched(floor, 0, floor.size())
+  claim floor.suitcases == old floor.suitcases and is_all_on_belt(floor)
+  claim is_stably_sorted(floor, :belt, 0, floor.size())
+
+  for next in 1..floor.size() {
+    invariant floor.suitcases == old floor.suitcases and is_all_on_belt(floor)
+    invariant is_stably_sorted(floor, :belt, 0, min(next, floor.size()))
+    invariant is_untouched(floor, next, floor.size())
+    invariant every column in 0..min(next, floor.size()) { floor.on(belt(column)) < next }
+
+    floor.focus_on(0, next + 1)
+    if floor.is_heavier(belt(next - 1), belt(next)) { slot_in(edit floor, next) }
+  }
+}
+
+// Lifts a suitcase, slides the heavier ones before it along, and puts it down in the gap.
+fn slot_in(edit floor: Floor, next: Size) {
+  proved require is_all_on_belt(floor) and 0 < next < floor.size()
+  proved require floor.grams_on(belt(next - 1)) > floor.grams_on(belt(next))
+  claim floor.suitcases == old floor.suitcases and is_all_on_belt(floor)
+  claim any gap in 0..next { is_slotted_in(old floor, floor, next, gap) }
+
+  bay = holding(floor.size() / 2)
+  floor.carry(belt(next), bay)
+  var gap = next
+  loop {
+    invariant 0 < gap <= next and floor.suitcases == old floor.suitcases
+    invariant floor.on(bay) == (old floor).on(belt(next)) and not floor.is_taken(belt(gap))
+    invariant every column in gap + 1..next + 1 {
+      floor.on(belt(column)) == (old floor).on(belt(column - 1))
+    }
+
+    invariant every spot: Spot {
+      spot == bay
+        or (spot.area is :belt and gap <= spot.column <= next)
+        or floor.on(spot) == (old floor).on(spot)
+    }
+
+    invariant floor.grams_on(belt(gap - 1)) > floor.grams_on(bay)
+
+    floor.carry(belt(gap - 1), belt(gap))
+    gap -= 1
+    if gap == 0 or not floor.is_heavier(belt(gap - 1), bay) { break }
+  }
+
+  floor.carry(bay, belt(gap))
+  prove is_slotted_in(old floor, floor, next, gap)
+}
+
+// The suitcase from `next` has gone to `gap`, between one that's no heavier and one that is.
+spec fn is_slotted_in(before: Floor, after: Floor, next: Size, gap: Size) -> Bool {
+  grams = before.grams_on(belt(next))
+  (gap == 0 or before.grams_on(belt(gap - 1)) <= grams)
+    and grams < before.grams_on(belt(gap))
+    and every column in 0..before.size() {
+      source = if column == gap { next } else if gap < column <= next { column - 1 } else { column }
+      after.on(belt(column)) == before.on(belt(source))
+    }
+}
+
 fn selection_sort(edit floor: Floor) {
+  proved require is_all_on_belt(floor)
+  claim floor.suitcases == old floor.suitcases and is_all_on_belt(floor)
+  claim is_sorted(floor, 0, floor.size())
+
   for front in 0..floor.size() - 1 {
+    invariant floor.suitcases == old floor.suitcases and is_all_on_belt(floor)
+    invariant every right in 0..floor.size() {
+      every left in 0..min(front, right) {
+        floor.grams_on(belt(left)) <= floor.grams_on(belt(right))
+      }
+    }
+
     floor.focus_on(front, floor.size())
     var lightest = front
+    spec searched = floor
     for column in front + 1..floor.size() {
+      invariant front <= lightest < column and floor.suitcases == old floor.suitcases
+      invariant every spot: Spot { floor.on(spot) == searched.on(spot) }
+      invariant every seen in front..column {
+        floor.grams_on(belt(lightest)) <= floor.grams_on(belt(seen))
+      }
+
       if floor.is_heavier(belt(lightest), belt(column)) { lightest = column }
     }
 
@@ -78,17 +175,68 @@ fn selection_sort(edit floor: Floor) {
 }
 
 fn merge_sort(edit floor: Floor, start: Size, end: Size) {
-  claim floor.suitcases == old floor.suitcases
+  proved require is_all_on_belt(floor)
+    and start <= end <= floor.size()
+    and is_untouched(floor, start, end)
+  claim floor.suitcases == old floor.suitcases and is_all_on_belt(floor)
+  claim is_stably_sorted(floor, :belt, start, end) and has_own_suitcases(floor, :belt, start, end)
+  claim is_same_outside(old floor, floor, start, end)
 
   if end - start < 2 { return }
   middle = (start + end) / 2
   merge_sort(edit floor, start, middle)
   merge_sort(edit floor, middle, end)
-
   floor.focus_on(start, end)
-  for column in start..end { floor.carry(belt(column), holding(column)) }
+  set_aside(edit floor, start, end)
+  merge(edit floor, start, middle, end)
+}
+
+fn set_aside(edit floor: Floor, start: Size, end: Size) {
+  proved require is_all_on_belt(floor) and start <= end <= floor.size()
+  claim floor.suitcases == old floor.suitcases and is_set_aside(old floor, floor, start, end)
+
+  for column in start..end {
+    invariant floor.suitcases == old floor.suitcases
+      and is_set_aside(old floor, floor, start, column)
+
+    floor.carry(belt(column), holding(column))
+  }
+}
+
+// Carries two sorted halves from the holding area back to the belt.
+fn merge(edit floor: Floor, start: Size, middle: Size, end: Size) {
+  proved require start <= middle <= end <= floor.size()
+  proved require every spot: Spot {
+    floor.is_taken(spot)
+      == (spot.column < floor.size() and (spot.area is :holding) == (start <= spot.column < end))
+  }
+
+  proved require is_stably_sorted(floor, :holding, start, middle)
+    and has_own_suitcases(floor, :holding, start, middle)
+  proved require is_stably_sorted(floor, :holding, middle, end)
+    and has_own_suitcases(floor, :holding, middle, end)
+  claim floor.suitcases == old floor.suitcases and is_all_on_belt(floor)
+  claim is_stably_sorted(floor, :belt, start, end) and has_own_suitcases(floor, :belt, start, end)
+  claim is_same_outside(old floor, floor, start, end)
+
   var left = start, right = middle
   for column in start..end {
+    invariant floor.suitcases == old floor.suitcases
+      and is_same_outside(old floor, floor, start, end)
+    invariant start <= left <= middle <= right <= end and column == left + right - middle
+    invariant every at: Size {
+      floor.on(holding(at))
+        == if left <= at < middle or right <= at < end { (old floor).on(holding(at)) } else { -1 }
+    }
+
+    invariant every at in column..end { not floor.is_taken(belt(at)) }
+    invariant is_stably_sorted(floor, :belt, start, column)
+    invariant every done in start..column {
+      start <= floor.on(belt(done)) < end
+        and (left == middle or belongs_before(floor, belt(done), holding(left)))
+        and (right == end or belongs_before(floor, belt(done), holding(right)))
+    }
+
     // A tie goes to the left half, which is what keeps equal weights in order.
     if left == middle or (right < end and floor.is_heavier(holding(left), holding(right))) {
       floor.carry(holding(right), belt(column))
@@ -97,6 +245,31 @@ fn merge_sort(edit floor: Floor, start: Size, end: Size) {
       floor.carry(holding(left), belt(column))
       left += 1
     }
+  }
+}
+
+// From `start` up to `end`, the area has the suitcases that began in those columns.
+spec fn has_own_suitcases(floor: Floor, area: Area, start: Size, end: Size) -> Bool {
+  every column in start..end { start <= floor.on(Spot { area, column }) < end }
+}
+
+spec fn is_same_outside(before: Floor, after: Floor, start: Size, end: Size) -> Bool {
+  every column: Size {
+    start <= column < end or after.on(belt(column)) == before.on(belt(column))
+  }
+}
+
+// From `start` up to `end`, each suitcase has gone from the belt to the bay beside it.
+spec fn is_set_aside(before: Floor, after: Floor, start: Size, end: Size) -> Bool {
+  every spot: Spot {
+    after.on(spot)
+      == if not (start <= spot.column < end) {
+        before.on(spot)
+      } else if spot.area is :holding {
+        before.on(belt(spot.column))
+      } else {
+        -1
+      }
   }
 }
 

@@ -17,6 +17,7 @@ pub type Lane {
   claim if @accusation is none {
     every pair: Pair { not trades_order(@run, pair) }
   }
+  claim if @run.method is :insertion | :merge { @accusation is none }
 
 pub fn Lane.new(take run: Run) -> Lane {
   tallies = running_tallies(run.floor.steps)
