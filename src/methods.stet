@@ -43,8 +43,6 @@ pub fn Method.run(self, suitcases: [Suitcase]) -> Run {
   }
 
   order = floor.belt_order()
-  weights = order.map(suitcase => suitcases[suitcase].weight)
-  if not weights.is_sorted() { panic("{@title} left the belt out of order") }
   Run { method: self, floor, order }
 }
 
@@ -273,20 +271,86 @@ spec fn is_set_aside(before: Floor, after: Floor, start: Size, end: Size) -> Boo
   }
 }
 
+// Before `end`, no suitcase from `top` on is lighter than either of its children.
+spec fn is_heap(floor: Floor, top: Size, end: Size) -> Bool {
+  every child in 1..end {
+    parent_of(child) < top or floor.grams_on(belt(child)) <= floor.grams_on(belt(parent_of(child)))
+  }
+}
+
+spec fn parent_of(child: Size) -> Size { max(child - 1, 0) / 2 }
+
+// No suitcase before this column is heavier than one from it on.
+spec fn is_split_at(floor: Floor, column: Size) -> Bool {
+  every right in column..floor.size() {
+    every left in 0..column { floor.grams_on(belt(left)) <= floor.grams_on(belt(right)) }
+  }
+}
+
+proof fn top_is_heaviest(floor: Floor, column: Size, end: Size) {
+  require is_heap(floor, 0, end) and column < end
+  claim floor.grams_on(belt(column)) <= floor.grams_on(belt(0))
+  decreases column
+
+  if column > 0 { top_is_heaviest(floor, parent_of(column), end) }
+}
+
 fn heap_sort(edit floor: Floor) {
+  proved require is_all_on_belt(floor)
+  claim floor.suitcases == old floor.suitcases and is_all_on_belt(floor)
+  claim is_sorted(floor, 0, floor.size())
+
   size = floor.size()
   floor.focus_on(0, size)
-  for root in reverse 0..size / 2 { sift_down(edit floor, root, size) }
+  for root in reverse 0..size / 2 {
+    invariant floor.suitcases == old floor.suitcases and is_all_on_belt(floor)
+    invariant is_heap(floor, root, size)
+
+    sift_down(edit floor, root, size)
+  }
+
   for end in reverse 1..size {
+    invariant floor.suitcases == old floor.suitcases and is_all_on_belt(floor)
+    invariant is_heap(floor, 0, min(end, size))
+      and is_split_at(floor, end)
+      and is_sorted(floor, end, size)
+
+    prove every column in 0..end + 1 {
+      floor.grams_on(belt(column)) <= floor.grams_on(belt(0))
+    } by {
+      top_is_heaviest(floor, column, end + 1)
+    }
+
     floor.swap(0, end)
+    prove is_split_at(floor, end) and is_sorted(floor, end, size)
     floor.focus_on(0, end)
     sift_down(edit floor, 0, end)
   }
 }
 
 fn sift_down(edit floor: Floor, root: Size, end: Size) {
+  proved require is_all_on_belt(floor) and root < end <= floor.size()
+  proved require is_heap(floor, root + 1, end) and is_split_at(floor, end)
+  claim floor.suitcases == old floor.suitcases and is_all_on_belt(floor)
+  claim is_heap(floor, root, end) and is_split_at(floor, end)
+  claim is_same_outside(old floor, floor, 0, end)
+
   var parent = root
   while 2 * parent + 1 < end {
+    invariant floor.suitcases == old floor.suitcases and is_all_on_belt(floor)
+    invariant root <= parent < end
+      and is_split_at(floor, end)
+      and is_same_outside(old floor, floor, 0, end)
+
+    // Only `parent` may be lighter than its children, and they're no heavier than its own parent.
+    invariant parent == root or parent_of(parent) >= root
+    invariant every child in 1..end {
+      above = if parent_of(child) == parent { parent_of(parent) } else { parent_of(child) }
+      above < root
+        or (parent == root and parent_of(child) == root)
+        or floor.grams_on(belt(child)) <= floor.grams_on(belt(above))
+    }
+
     var child = 2 * parent + 1
     if child + 1 < end and floor.is_heavier(belt(child + 1), belt(child)) { child += 1 }
     if not floor.is_heavier(belt(child), belt(parent)) { return }
@@ -297,8 +361,21 @@ fn sift_down(edit floor: Floor, root: Size, end: Size) {
 
 // The parts that wait are kept in a list, since sorted luggage would recurse once per suitcase.
 fn quick_sort(edit floor: Floor) {
+  proved require is_all_on_belt(floor)
+  claim floor.suitcases == old floor.suitcases and is_all_on_belt(floor)
+  claim is_sorted(floor, 0, floor.size())
+
   var parts: List<(Size, Size)> = [(0, floor.size())]
   while parts.pop() is some((start, end)) {
+    invariant floor.suitcases == old floor.suitcases and is_all_on_belt(floor)
+    invariant every at, part in parts {
+      part.0 <= part.1 <= floor.size() and every earlier in 0..at { part.1 <= parts[earlier].0 }
+    }
+
+    invariant every column in 0..floor.size() + 1 {
+      is_split_at(floor, column) or any part in parts { part.0 < column < part.1 }
+    }
+
     if end - start < 2 { continue }
     pivot = partition(edit floor, start, end)
     parts.push((pivot + 1, end))
@@ -308,10 +385,23 @@ fn quick_sort(edit floor: Floor) {
 
 // Lomuto's partition, around the last suitcase. Returns the column where that one ends up.
 fn partition(edit floor: Floor, start: Size, end: Size) -> Size {
+  proved require is_all_on_belt(floor) and start < end <= floor.size()
+  proved require is_split_at(floor, start) and is_split_at(floor, end)
+  claim floor.suitcases == old floor.suitcases and is_all_on_belt(floor)
+  claim start <= result < end and is_split_at(floor, result) and is_split_at(floor, result + 1)
+  claim keeps_splits_outside(old floor, floor, start, end)
+
   floor.focus_on(start, end)
   last = end - 1
   var first_heavier = start
   for column in start..last {
+    invariant floor.suitcases == old floor.suitcases and is_all_on_belt(floor)
+    invariant start <= first_heavier <= column
+      and keeps_splits_outside(old floor, floor, start, end)
+    invariant every seen in start..column {
+      (floor.grams_on(belt(seen)) > floor.grams_on(belt(last))) == (seen >= first_heavier)
+    }
+
     if not floor.is_heavier(belt(column), belt(last)) {
       floor.swap(first_heavier, column)
       first_heavier += 1
@@ -320,4 +410,10 @@ fn partition(edit floor: Floor, start: Size, end: Size) -> Size {
 
   floor.swap(first_heavier, last)
   first_heavier
+}
+
+spec fn keeps_splits_outside(before: Floor, after: Floor, start: Size, end: Size) -> Bool {
+  every column in 0..before.size() + 1 {
+    if is_split_at(before, column) and not (start < column < end) { is_split_at(after, column) }
+  }
 }
