@@ -120,7 +120,9 @@ pub fn Floor.new(take suitcases: List<Suitcase>) -> Floor {
 pub fn Floor.size(self) -> Size { @suitcases.size }
 
 pub fn Floor.suitcase_at(self, spot: Spot) -> Size {
+  proved require @is_taken(spot)
   claim result < @spots.size and @spots[result] == spot
+  claim never panics
 
   @occupants.get(spot) else panic("a method only reaches for a spot that has a suitcase")
 }
@@ -135,6 +137,7 @@ pub fn Floor.focus_on(edit self, start: Size, end: Size) {
 // Compares the suitcases on two spots.
 pub fn Floor.is_heavier(edit self, one: Spot, other: Spot) -> Bool {
   require one != other
+  proved require @is_taken(one) and @is_taken(other)
   claim @steps.size == (old @steps).size + 1 and (old @steps).is_prefix_of(@steps)
   claim @steps.last() is some(:compare(a, b)) and a.spot == one and b.spot == other
   claim result == (@grams_on(one) > @grams_on(other))
@@ -152,6 +155,7 @@ pub fn Floor.is_free(self, spot: Spot) -> Bool {
 
 pub fn Floor.carry(edit self, from: Spot, to: Spot) {
   require @is_free(to)
+  proved require @is_taken(from)
   claim @steps == old @steps + [:carry(Trip { suitcase: (old self).on(from), from, to })]
   claim @suitcases == old @suitcases
   claim every spot: Spot {
@@ -172,6 +176,7 @@ pub fn Floor.carry(edit self, from: Spot, to: Spot) {
 
 // Swaps the suitcases in two columns of the belt. One that's swapped with itself doesn't move.
 pub fn Floor.swap(edit self, left: Size, right: Size) {
+  proved require @is_taken(belt(left)) and @is_taken(belt(right))
   claim @steps.size == (old @steps).size + if left == right { 0 } else { 1 }
   claim @suitcases == old @suitcases
   claim every spot: Spot {
@@ -193,6 +198,9 @@ pub fn Floor.swap(edit self, left: Size, right: Size) {
 // Returns the suitcases from left to right.
 pub fn Floor.belt_order(self) -> List<Size> {
   require @spots.all(spot => spot.area is :belt)
+  proved require every column in 0..@size() { @is_taken(belt(column)) }
+  claim result.size == @spots.size
+  claim every column, suitcase in result { suitcase == @on(belt(column)) }
 
   List.filled_by(@size(), column => @suitcase_at(belt(column)))
 }

@@ -32,6 +32,8 @@ pub type Run {
 
 pub fn Method.run(self, suitcases: [Suitcase]) -> Run {
   claim result.method == self and result.floor.suitcases == suitcases
+  claim never panics except ["deep recursion"]
+  claim terminates
 
   var floor = Floor.new(copy suitcases)
   match self {
@@ -179,6 +181,7 @@ fn merge_sort(edit floor: Floor, start: Size, end: Size) {
   claim floor.suitcases == old floor.suitcases and is_all_on_belt(floor)
   claim is_stably_sorted(floor, :belt, start, end) and has_own_suitcases(floor, :belt, start, end)
   claim is_same_outside(old floor, floor, start, end)
+  decreases end - start
 
   if end - start < 2 { return }
   middle = (start + end) / 2
@@ -367,6 +370,7 @@ fn quick_sort(edit floor: Floor) {
 
   var parts: List<(Size, Size)> = [(0, floor.size())]
   while parts.pop() is some((start, end)) {
+    decreases parts.sum(part => 2 * (part.1 - part.0) + 1)
     invariant floor.suitcases == old floor.suitcases and is_all_on_belt(floor)
     invariant every at, part in parts {
       part.0 <= part.1 <= floor.size() and every earlier in 0..at { part.1 <= parts[earlier].0 }
