@@ -3,12 +3,13 @@ import markup
 import ./animation { Key, Playback, Point, reel_height, reel_width }
 import ./race { Lane, Race }
 import ./suitcase_art { fitted_text, short_name }
-import ./tally { Tally }
+import ./tally { Counter, Tally }
 import ./timeline { readings, tick_of }
 
 const digits: [Str] = ["0", "1", "2", "3", "4", "5", "6", "7", "8", "9"]
 
-fn counter(name: Str, values: [(Int, Int)], places: Int, y: Int, playback: Playback) -> Html {
+fn odometer(lane: Lane, counter: Counter, places: Int, y: Int, playback: Playback) -> Html {
+  values = readings(lane, counter)
   var reels = List<Html>()
   for place in 0..places {
     unit = 10.pow(places - 1 - place)
@@ -21,9 +22,9 @@ fn counter(name: Str, values: [(Int, Int)], places: Int, y: Int, playback: Playb
 
   width = 8 + places * reel_width
   """
-    <g class="counter {name}" transform="translate(20 {y})"><rect width="{width}" height="{reel_height}" rx="6"/>
+    <g class="counter {counter.name}" transform="translate(20 {y})"><rect width="{width}" height="{reel_height}" rx="6"/>
     {reels}
-    <text class="unit" x="{width + 10}" y="23">{name}</text></g>
+    <text class="unit" x="{width + 10}" y="23">{counter.name}</text></g>
     """
 }
 
@@ -32,8 +33,8 @@ pub fn scoreboard(lane: Lane, places: Int, playback: Playback) -> Html {
   """
     <text class="method" x="20" y="42">{lane.run.method.title}</text>
     <text class="idea" x="20" y="64">{lane.run.method.idea}</text>
-    {counter("comparisons", readings(lane, tally => tally.comparisons), places, 88, playback)}
-    {counter("moves", readings(lane, tally => tally.moves), places, 130, playback)}
+    {odometer(lane, :comparisons, places, 88, playback)}
+    {odometer(lane, :moves, places, 130, playback)}
     """
 }
 

@@ -3,14 +3,29 @@ import ./floor { Step }
 
 pub data Tally { comparisons: Size = 0, moves: Size = 0 }
 
+// A lane's two counters. Each is labeled with its name.
+pub type Counter = comparisons | moves
+
+pub fn Tally.on(self, counter: Counter) -> Size {
+  match counter {
+    :comparisons => @comparisons
+    :moves => @moves
+  }
+}
+
 // The race's clock runs on work: each comparison and each move takes one beat.
 pub fn Tally.work(self) -> Size { @comparisons + @moves }
 
-// A swap moves two suitcases, so it counts twice.
+// What a counter has to read once these steps have begun. A swap moves two suitcases.
+pub spec fn Counter.total(self, steps: [Step]) -> Int {
+  match self {
+    :comparisons => steps.count(step => step is :compare(_, _))
+    :moves => steps.count(step => step is :carry(_)) + 2 * steps.count(step => step is :swap(_, _))
+  }
+}
+
 pub spec fn Tally.matches(self, steps: [Step]) -> Bool {
-  @comparisons == steps.count(step => step is :compare(_, _))
-    and @moves
-      == steps.count(step => step is :carry(_)) + 2 * steps.count(step => step is :swap(_, _))
+  @comparisons == Counter.comparisons.total(steps) and @moves == Counter.moves.total(steps)
 }
 
 // Returns the tally before each step, and then the final one.
