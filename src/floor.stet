@@ -34,7 +34,7 @@ pub spec fn spot_after(steps: [Step], suitcase: Size) -> Spot {
 
 // Whether the step is what its name says: a comparison is of two suitcases, a carry goes somewhere,
 // and a swap's two suitcases take each other's spots on the belt.
-pub spec fn is_well_formed(step: Step) -> Bool {
+spec fn is_well_formed(step: Step) -> Bool {
   match step {
     :compare(one, other) => one.spot != other.spot
     :carry(trip) => trip.from != trip.to

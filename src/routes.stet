@@ -23,12 +23,15 @@ pub fn cell_of(spot: Spot) -> Cell {
 // A route has three straight legs: out, along and in. A leg may stay where it is.
 pub type Route = [Cell; 4]
 
-// Whether the cell is in the rectangle that a suitcase stays inside during this leg.
-spec fn sweeps(route: Route, leg: Int, cell: Cell) -> Bool {
-  start = route[leg]
-  end = route[leg + 1]
+// Whether the cell is in the rectangle that a suitcase stays inside as it goes straight between
+// two.
+pub spec fn is_between(start: Cell, end: Cell, cell: Cell) -> Bool {
   min(start.column, end.column) <= cell.column <= max(start.column, end.column)
     and min(start.row.level, end.row.level) <= cell.row.level <= max(start.row.level, end.row.level)
+}
+
+pub spec fn sweeps(route: Route, leg: Int, cell: Cell) -> Bool {
+  is_between(route[leg], route[leg + 1], cell)
 }
 
 // The route joins the two spots, and touches no other spot where a suitcase could be standing.

@@ -1,7 +1,7 @@
 // Sets a lane's recorded steps out in time.
-import ./floor { Standing, belt }
+import ./floor { Spot, Standing, Step, belt, is_playable, spot_after }
 import ./race { Lane }
-import ./routes { Cell, Route, carry_route, cell_of, swap_routes }
+import ./routes { Cell, Route, carry_route, cell_of, is_between, sweeps, swap_routes }
 import ./tally { Counter, Tally }
 
 pub const ticks_per_beat = 20
@@ -32,31 +32,170 @@ spec fn have_begun(lane: Lane, steps: Size, tick: Int) -> Bool {
 // A suitcase goes from one waypoint to the next in a straight line, at a steady speed.
 pub data Waypoint { tick: Int, cell: Cell }
 
+// Whether any part of the suitcase may be in the cell, at some moment from this tick to the next.
+spec fn covers(journey: [Waypoint], tick: Int, cell: Cell) -> Bool {
+  last = journey.last() else return false
+  if tick >= last.tick { return cell == last.cell }
+  earlier = journey[..journey.size - 1]
+  previous = earlier.last() else return false
+  if tick >= previous.tick {
+    is_between(previous.cell, last.cell, cell)
+  } else {
+    covers(earlier, tick, cell)
+  }
+}
+
+spec fn stands_on(journey: [Waypoint], tick: Int, spot: Spot) -> Bool {
+  every cell: Cell { covers(journey, tick, cell) == (cell == cell_of(spot)) }
+}
+
+// It starts at tick 0, and takes some time to reach each waypoint, so it never jumps.
+spec fn is_continuous(journey: [Waypoint]) -> Bool {
+  journey.size > 0
+    and journey[0].tick == 0
+    and every at in 1..journey.size { journey[at - 1].tick < journey[at].tick }
+}
+
+// The journey is over before this tick, and leaves its suitcase on the spot.
+spec fn has_arrived(journey: [Waypoint], tick: Int, spot: Spot) -> Bool {
+  is_continuous(journey)
+    and journey[journey.size - 1].tick < tick
+    and journey[journey.size - 1].cell == cell_of(spot)
+}
+
+// No two suitcases are in the same cell, even in part, from this tick to the next.
+spec fn are_apart(all: [List<Waypoint>], tick: Int) -> Bool {
+  every one in 0..all.size {
+    every other in 0..all.size {
+      every cell: Cell {
+        one == other or not (covers(all[one], tick, cell) and covers(all[other], tick, cell))
+      }
+    }
+  }
+}
+
+spec fn waits_for_start(journey: [Waypoint], suitcase: Size, lane: Lane) -> Bool {
+  every tick in 0..start_of(lane, 0) { stands_on(journey, tick, belt(suitcase)) }
+}
+
+// By the step's last tick, the suitcase stands where the recording has it. If the step doesn't
+// move it, it stands there throughout.
+spec fn shows_step(journey: [Waypoint], suitcase: Size, lane: Lane, step: Size) -> Bool {
+  require step < lane.run.floor.steps.size
+
+  from = spot_after(lane.run.floor.steps[..step], suitcase)
+  to = spot_after(lane.run.floor.steps[..step + 1], suitcase)
+  (start, end) = (start_of(lane, step), start_of(lane, step + 1))
+  stands_on(journey, end - 1, to)
+    and (from != to or every tick in start..end { stands_on(journey, tick, to) })
+}
+
 // Returns each suitcase's waypoints.
 pub fn journeys(lane: Lane) -> List<List<Waypoint>> {
+  spec steps = lane.run.floor.steps
+  claim result.size == lane.run.floor.size()
+  claim every tick: Int { are_apart(result, tick) }
+  claim every suitcase, journey in result {
+    waits_for_start(journey, suitcase, lane)
+      and has_arrived(journey, start_of(lane, steps.size), lane.run.floor.spots[suitcase])
+      and every step in 0..steps.size { shows_step(journey, suitcase, lane, step) }
+  }
+
   var all = List<List<Waypoint>>()
   for suitcase in 0..lane.run.floor.size() {
     all.push([Waypoint { tick: 0, cell: cell_of(belt(suitcase)) }])
   }
 
-  for index, step in lane.run.floor.steps {
-    start = tick_of(lane.tallies[index])
-    beats = lane.tallies[index + 1].work() - lane.tallies[index].work()
-    match step {
-      :compare(_, _) => {}
-      :carry(trip) => follow(edit all[trip.suitcase], carry_route(trip.from, trip.to), start, beats)
-      :swap(one, other) => {
-        (over, under) = swap_routes(one.from.column, other.from.column)
-        follow(edit all[one.suitcase], over, start, beats)
-        follow(edit all[other.suitcase], under, start, beats)
-      }
+  for index in 0..lane.run.floor.steps.size {
+    invariant all.size == lane.run.floor.size()
+    invariant every tick: Int { are_apart(all, tick) }
+    invariant every suitcase, journey in all { waits_for_start(journey, suitcase, lane) }
+    invariant every suitcase, journey in all {
+      has_arrived(journey, start_of(lane, index), spot_after(steps[..index], suitcase))
     }
+
+    invariant every suitcase, journey in all {
+      every step in 0..index { shows_step(journey, suitcase, lane, step) }
+    }
+
+    proof steps_take_turns(lane, index)
+    add_step(edit all, lane, index)
   }
 
   all
 }
 
+proof fn playable_throughout(steps: [Step], count: Size, done: Size) {
+  require is_playable(steps, count) and done <= steps.size
+  claim is_playable(steps[..done], count)
+}
+
+fn add_step(edit all: List<List<Waypoint>>, lane: Lane, index: Size) {
+  spec steps = lane.run.floor.steps
+  proved require index < steps.size and all.size == lane.run.floor.size()
+  proved require every suitcase, journey in all {
+    has_arrived(journey, start_of(lane, index), spot_after(steps[..index], suitcase))
+  }
+
+  claim all.size == (old all).size
+  claim every tick: Int { tick < start_of(lane, index) or are_apart(all, tick) }
+  claim every suitcase, journey in all {
+    is_same_before((old all)[suitcase], journey, start_of(lane, index))
+      and shows_step(journey, suitcase, lane, index)
+      and has_arrived(journey, start_of(lane, index + 1), spot_after(steps[..index + 1], suitcase))
+  }
+
+  proof steps_take_turns(lane, index)
+  proof playable_throughout(steps, all.size, index + 1)
+  start = tick_of(lane.tallies[index])
+  beats = lane.tallies[index + 1].work() - lane.tallies[index].work()
+  match lane.run.floor.steps[index] {
+    :compare(_, _) => {}
+    :carry(trip) => follow(edit all[trip.suitcase], carry_route(trip.from, trip.to), start, beats)
+    :swap(one, other) => {
+      (over, under) = swap_routes(one.from.column, other.from.column)
+      follow(edit all[one.suitcase], over, start, beats)
+      follow(edit all[other.suitcase], under, start, beats)
+    }
+  }
+}
+
+spec fn is_same_before(journey: [Waypoint], longer: [Waypoint], start: Int) -> Bool {
+  every tick: Int {
+    every cell: Cell {
+      tick >= start or covers(longer, tick, cell) == covers(journey, tick, cell)
+    }
+  }
+}
+
+// Which leg of its route a suitcase is on, so many ticks after it set off.
+spec fn leg_after(ticks: Int, beats: Int) -> Int {
+  if ticks < route_ticks[1] * beats { 0 } else if ticks < route_ticks[2] * beats { 1 } else { 2 }
+}
+
 fn follow(edit journey: List<Waypoint>, route: Route, start: Int, beats: Int) {
+  proved require is_continuous(journey) and beats > 0
+  proved require journey.last() is some(last) and last.tick < start and last.cell == route[0]
+  spec arrival = start + route_ticks[3] * beats
+  claim is_continuous(journey)
+    and journey.last() is some(last)
+    and last.tick == arrival
+    and last.cell == route[3]
+  claim is_same_before(old journey, journey, start)
+  claim every tick in start..arrival {
+    every cell: Cell {
+      covers(journey, tick, cell) == sweeps(
+        route,
+        if route[0] == route[1] and route[2] == route[3] {
+          1
+        } else {
+          leg_after(tick - start, beats)
+        },
+        cell,
+      )
+    }
+  }
+
   // A route with just one leg takes the whole step over it, so it sets off as its counter goes up.
   is_direct = route[0] == route[1] and route[2] == route[3]
   for index, cell in route {
