@@ -66,6 +66,10 @@ fn traded_pair(lane: Lane, layout: Layout, playback: Playback) -> Html {
 
 // Each suitcase is one element, which is moved but never hidden or copied.
 fn suitcases(lane: Lane, layout: Layout, drawings: [Html], playback: Playback) -> List<Html> {
+  proved require layout.fits(lane.run.floor)
+
+  claim before Layout.corner(_, cell) { layout.has_room(cell) }
+
   var groups = List<Html>()
   for suitcase, journey in journeys(lane) {
     keys = journey.map(waypoint => Key { tick: waypoint.tick, value: layout.corner(waypoint.cell) })
@@ -80,6 +84,8 @@ fn suitcases(lane: Lane, layout: Layout, drawings: [Html], playback: Playback) -
 }
 
 pub fn draw(lane: Lane, layout: Layout, drawings: [Html], playback: Playback) -> Html {
+  proved require layout.fits(lane.run.floor)
+
   """
     {focus(lane, layout, playback)}{belt(layout)}{holding_area(layout)}
     {comparison_art.draw(lane, layout, playback)}{traded_pair(lane, layout, playback)}

@@ -1,7 +1,7 @@
 // Lays out a lane's floor in pixels, with room for just the aisles and bays that its steps use.
 import ./animation { Point }
 import ./floor { Floor }
-import ./routes { Cell, Row }
+import ./routes { Cell, Row, needs_room }
 
 pub const cell_width = 76
 pub const cell_height = 60
@@ -13,7 +13,20 @@ pub type Layout {
   bottom: Row,
 }
 
+// Whether all of the cell is on the lane's floor.
+pub spec fn Layout.has_room(self, cell: Cell) -> Bool {
+  cell.column < @columns and @top.level <= cell.row.level <= @bottom.level
+}
+
+pub spec fn Layout.fits(self, floor: Floor) -> Bool {
+  every cell: Cell {
+    if needs_room(floor, cell) { @has_room(cell) }
+  }
+}
+
 pub fn Layout.new(floor: Floor) -> Layout {
+  claim result.fits(floor)
+
   var bays = Set<Size>()
   for step in floor.steps {
     if step is :carry(trip) and trip.to.area is :holding { bays.add(trip.to.column) }
@@ -34,6 +47,10 @@ pub fn Layout.top_of(self, row: Row) -> Int { (row.level - @top.level) * cell_he
 
 // The cell's top left corner.
 pub fn Layout.corner(self, cell: Cell) -> Point {
+  claim if @has_room(cell) {
+    0 <= result.x <= @width() - cell_width and 0 <= result.y <= @height() - cell_height
+  }
+
   Point { x: cell.column * cell_width, y: @top_of(cell.row) }
 }
 

@@ -1,6 +1,6 @@
 // Routes suitcases around each other. A lane is a grid, and a suitcase fits inside one cell of it.
 // Suitcases only stand on the belt or in the holding area, so the two aisles are always clear.
-import ./floor { Spot, belt }
+import ./floor { Floor, Spot, belt }
 
 pub table Row | level: Int {
   upper_aisle | 0
@@ -18,6 +18,15 @@ pub fn cell_of(spot: Spot) -> Cell {
   }
 
   Cell { column: spot.column, row }
+}
+
+// Whether the lane needs room for this cell. Only a swap uses the upper aisle.
+pub spec fn needs_room(floor: Floor, cell: Cell) -> Bool {
+  cell.column < floor.size() and match cell.row {
+    :upper_aisle => any step in floor.steps { step is :swap(_, _) }
+    :belt | :lower_aisle => true
+    :holding => any step in floor.steps { step is :carry(trip) and trip.to.area is :holding }
+  }
 }
 
 // A route has three straight legs: out, along and in. A leg may stay where it is.

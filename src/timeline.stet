@@ -1,7 +1,7 @@
 // Sets a lane's recorded steps out in time.
 import ./floor { Spot, Standing, Step, belt, is_playable, spot_after }
 import ./race { Lane }
-import ./routes { Cell, Route, carry_route, cell_of, is_between, sweeps, swap_routes }
+import ./routes { Cell, Route, carry_route, cell_of, is_between, needs_room, sweeps, swap_routes }
 import ./tally { Counter, Tally }
 
 pub const ticks_per_beat = 20
@@ -90,11 +90,16 @@ spec fn shows_step(journey: [Waypoint], suitcase: Size, lane: Lane, step: Size) 
     and (from != to or every tick in start..end { stands_on(journey, tick, to) })
 }
 
+spec fn stays_in_lane(journey: [Waypoint], lane: Lane) -> Bool {
+  every waypoint in journey { needs_room(lane.run.floor, waypoint.cell) }
+}
+
 // Returns each suitcase's waypoints.
 pub fn journeys(lane: Lane) -> List<List<Waypoint>> {
   spec steps = lane.run.floor.steps
   claim result.size == lane.run.floor.size()
   claim every tick: Int { are_apart(result, tick) }
+  claim every journey in result { stays_in_lane(journey, lane) }
   claim every suitcase, journey in result {
     waits_for_start(journey, suitcase, lane)
       and has_arrived(journey, start_of(lane, steps.size), lane.run.floor.spots[suitcase])
@@ -109,6 +114,7 @@ pub fn journeys(lane: Lane) -> List<List<Waypoint>> {
   for index in 0..lane.run.floor.steps.size {
     invariant all.size == lane.run.floor.size()
     invariant every tick: Int { are_apart(all, tick) }
+    invariant every journey in all { stays_in_lane(journey, lane) }
     invariant every suitcase, journey in all { waits_for_start(journey, suitcase, lane) }
     invariant every suitcase, journey in all {
       has_arrived(journey, start_of(lane, index), spot_after(steps[..index], suitcase))
@@ -137,7 +143,8 @@ fn add_step(edit all: List<List<Waypoint>>, lane: Lane, index: Size) {
     has_arrived(journey, start_of(lane, index), spot_after(steps[..index], suitcase))
   }
 
-  claim all.size == (old all).size
+  proved require every journey in all { stays_in_lane(journey, lane) }
+  claim all.size == (old all).size and every journey in all { stays_in_lane(journey, lane) }
   claim every tick: Int { tick < start_of(lane, index) or are_apart(all, tick) }
   claim every suitcase, journey in all {
     is_same_before((old all)[suitcase], journey, start_of(lane, index))
@@ -182,6 +189,7 @@ fn follow(edit journey: List<Waypoint>, route: Route, start: Int, beats: Int) {
     and last.tick == arrival
     and last.cell == route[3]
   claim is_same_before(old journey, journey, start)
+  claim every waypoint in journey { (old journey).has(waypoint) or route.has(waypoint.cell) }
   claim every tick in start..arrival {
     every cell: Cell {
       covers(journey, tick, cell) == sweeps(
