@@ -1,11 +1,17 @@
 import ./samples { SmallWeight, every_arrangement, weighing }
+import ./tally { running_tallies }
 
 // The textbook's methods on a plain list, which shares nothing with the floor.
-type Textbook { weights: List<Int>, items: List<Int>, comparisons: Int = 0 }
+type Textbook { weights: List<Int>, items: List<Int>, comparisons: Int = 0, moves: Int = 0 }
 
 fn Textbook.is_less(edit self, one: Int, other: Int) -> Bool {
   @comparisons += 1
   @weights[one] < @weights[other]
+}
+
+fn Textbook.swap(edit self, one: Int, other: Int) {
+  @items.swap(one, other)
+  if one != other { @moves += 2 }
 }
 
 fn Textbook.insertion(edit self) {
@@ -15,6 +21,9 @@ fn Textbook.insertion(edit self) {
       @items.swap(at, at - 1)
       at -= 1
     }
+
+    // Each one that it passed slides along, and it goes to the holding area and back.
+    if at < next { @moves += next - at + 2 }
   }
 }
 
@@ -25,7 +34,7 @@ fn Textbook.selection(edit self) {
       if @is_less(@items[at], @items[least]) { least = at }
     }
 
-    @items.swap(front, least)
+    @swap(front, least)
   }
 }
 
@@ -37,6 +46,7 @@ fn Textbook.merged(edit self, items: [Int]) -> List<Int> {
     merged.push(if @is_less(right[0], left[0]) { right.remove(0) } else { left.remove(0) })
   }
 
+  @moves += 2 * items.size
   merged + left + right
 }
 
@@ -47,14 +57,14 @@ fn Textbook.heapify(edit self, root: Int, size: Int) {
   }
 
   if largest == root { return }
-  @items.swap(root, largest)
+  @swap(root, largest)
   @heapify(largest, size)
 }
 
 fn Textbook.heap(edit self) {
   for root in reverse 0..@items.size { @heapify(root, @items.size) }
   for size in reverse 1..@items.size {
-    @items.swap(0, size)
+    @swap(0, size)
     @heapify(0, size)
   }
 }
@@ -65,11 +75,11 @@ fn Textbook.quick(edit self, low: Int, high: Int) {
   for at in low..high {
     if not @is_less(@items[high], @items[at]) {
       boundary += 1
-      @items.swap(boundary, at)
+      @swap(boundary, at)
     }
   }
 
-  @items.swap(boundary + 1, high)
+  @swap(boundary + 1, high)
   @quick(low, boundary)
   @quick(boundary + 2, high)
 }
@@ -88,6 +98,7 @@ fn expect_like_the_textbook(method: Method, weights: [Int]) {
   expect run.order.map(suitcase => Int(suitcase)) == book.items
   expect run.order.map(suitcase => weights[suitcase]) == weights.sorted()
   expect run.floor.steps.count(step => step is :compare(_, _)) == book.comparisons
+  expect running_tallies(run.floor.steps).last()?.moves == book.moves
 }
 
 test "every arrangement of up to five suitcases is sorted as the textbook does it" {
