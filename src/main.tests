@@ -120,6 +120,17 @@ test "a folder that can't be written ends the command with 3" with scenarios {
   })
 }
 
+test "a race isn't saved unless the examples for its accusations were" with scenarios {
+  method = each("selection", "heap", "quick")
+  with_tool(() => {
+    // A folder takes the example's name, so that it can't be saved.
+    expect run_command("A:1 -o race/{method}-example.svg").exit_code == 0
+    failed = run_command("-f class.csv")
+    expect failed.exit_code == 3 and failed.stdout == ""
+    expect read_file("race/race.svg") is none
+  })
+}
+
 test "an example from an earlier race is removed, and other files are left alone" with scenarios {
   with_tool(() => {
     expect run_command("-f class.csv").exit_code == 0
