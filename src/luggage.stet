@@ -24,9 +24,11 @@ pub fn Suitcase.kilograms(self) -> Text { @weight.text().without_trailing_zeros(
 
 pub fn Suitcase.label(self) -> Text { "{@owner} ({@kilograms()} kg)" }
 
+fn is_invisible(letter: Char) -> Bool { letter.is_space() or unicode.is_default_ignorable(letter) }
+
 fn parse_suitcase(owner: Str, weight: Str, place: Str) -> Suitcase {
   name = unicode.trim(owner)
-  if name.is_empty() { fail InvalidSuitcase { place, problem: :blank_owner } }
+  if name.char_list().all(is_invisible) { fail InvalidSuitcase { place, problem: :blank_owner } }
   if name.char_list().any(letter => letter.is_unsafe_to_print()) {
     fail InvalidSuitcase { place, problem: :unprintable_owner }
   }

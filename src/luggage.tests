@@ -22,6 +22,12 @@ test "a suitcase needs a name that can be shown" {
   expect from_arguments(["A\u{1b}[2J:12"]) fails InvalidSuitcase { problem: :unprintable_owner, .. }
 }
 
+test "a name is blank if none of its characters can be seen" {
+  name = each("\u{200b}", "\u{feff}", "\u{3164}", "\u{200b} \u{2060}")
+  expect from_arguments(["{name}:12"]) fails InvalidSuitcase { problem: :blank_owner, .. }
+  expect from_arguments(["A{name}B:12"])[0].owner == "A{name}B"
+}
+
 test "a spreadsheet may have a heading, quotes and blank rows" {
   heading = each("", "owner,weight\n", "\u{feff}Owner, Weight\r\n")
   expect from_csv("{heading}\"Lee, Jo\",9.5\r\n,\n\nZoë, 3")
