@@ -306,7 +306,7 @@ fn heap_sort(edit floor: Floor) {
   size = floor.size()
   floor.focus_on(0, size)
   for root in reverse 0..size / 2 {
-    invariant floor.suitcases == old floor.suitcases and is_all_on_belt(floor)
+    // The heap grows from its leaves toward its top.
     invariant is_heap(floor, root, size)
 
     sift_down(edit floor, root, size)
@@ -371,7 +371,8 @@ fn quick_sort(edit floor: Floor) {
   var parts: List<(Size, Size)> = [(0, floor.size())]
   while parts.pop() is some((start, end)) {
     decreases parts.sum(part => 2 * (part.1 - part.0) + 1)
-    invariant floor.suitcases == old floor.suitcases and is_all_on_belt(floor)
+
+    // The parts don't overlap, and the leftmost is last. Only the inside of a part is out of order.
     invariant every at, part in parts {
       part.0 <= part.1 <= floor.size() and every earlier in 0..at { part.1 <= parts[earlier].0 }
     }

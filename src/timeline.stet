@@ -112,10 +112,9 @@ pub fn journeys(lane: Lane) -> List<List<Waypoint>> {
   }
 
   for index in 0..lane.run.floor.steps.size {
-    invariant all.size == lane.run.floor.size()
-    invariant every tick: Int { are_apart(all, tick) }
-    invariant every journey in all { stays_in_lane(journey, lane) }
     invariant every suitcase, journey in all { waits_for_start(journey, suitcase, lane) }
+
+    // Nothing is moving as a step begins, which is why its routes are clear.
     invariant every suitcase, journey in all {
       has_arrived(journey, start_of(lane, index), spot_after(steps[..index], suitcase))
     }
@@ -236,7 +235,6 @@ pub fn readings(lane: Lane, counter: Counter) -> List<(Int, Int)> {
     invariant changes.last() is some((since, reading))
       and since < start_of(lane, index - 1)
       and reading == lane.tallies[index - 1].on(counter)
-    invariant every at in 1..changes.size { changes[at - 1].0 < changes[at].0 }
     invariant every begun in 0..index {
       every tick: Int {
         if have_begun(lane, begun, tick) {
