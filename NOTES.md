@@ -28,7 +28,7 @@
 - If several pairs trade order in a lane, the example is about the leftmost pair of neighbors that did.
 - "Kept in order" is only about this luggage. With no equal weights, the report says "none".
 - A weight must be above 0. One with more than 3 decimals is refused, since rounding could make a tie.
-- A name can't be blank or hold control characters, but names may repeat. A tag shows up to 11 letters,
-  and its tooltip has the whole name.
+- A name can't be blank, be made only of invisible characters or hold control characters, but names
+  may repeat. A tag shows up to 11 letters, and its tooltip has the whole name.
 - In a CSV file, blank rows and an `owner,weight` heading are skipped. A file with no suitcases is refused.
 - A race of up to 24 suitcases fits itself to the window. A longer one keeps its size, and scrolls.

@@ -57,22 +57,38 @@ a pair that traded order lights up pink. A swap counts as two moves, and the lea
 
 ## What's proved and what's tested
 
-**Proved,** for any luggage:
-- In a lane's recording, every suitcase has a spot of its own after each step, and each step finds
-  its suitcases where the earlier ones left them.
-- A route touches no spot but its own two ends, and the two routes of a swap never share a cell
-  during the same leg.
-- After each step, a lane's counts equal the comparisons and moves recorded so far.
+The methods make a *recording* of their steps. That's set out as a *timeline*, which says which cell
+of a grid each suitcase is in, and when. The timeline is then written as SVG. The proofs stop at the
+timeline, so all that's on the screen or in the report is only tested.
+
+**Proved,** for any luggage that fits in memory:
+- Each method finishes, with all the suitcases on the belt from lightest to heaviest. It never
+  reaches for an empty spot, or puts a suitcase on one that's taken.
+- Insertion and merge sort keep equal weights in order, so they're never accused.
+- A comparison is of two different suitcases, is recorded, and says truly whether one is heavier.
+- In the recording, every suitcase has a spot of its own after each step, each step finds its
+  suitcases where the earlier ones left them, and a swap's two suitcases take each other's spots.
+- In the timeline, each suitcase has one journey. It never jumps, never leaves its lane's floor, and
+  never shares any part of a cell with another. It moves only during a recorded step that moves it,
+  and by the end of that step it stands where the recording has it.
+- At every moment of the timeline, the counters equal the comparisons and moves that have begun.
+  Each recorded comparison has one light, on its two suitcases and within its own beat.
 - A lane is accused if, and only if, two equal weights traded order in it. Its example is a run of the
   same method on some of the same suitcases, in their original order, in which that pair trades too.
 
-**Checked on every run:** each lane ends with all its suitcases on the belt, from lightest to heaviest.
+**Checked on every run:** that the search for an example finds one. The command would crash rather
+than accuse a method without one.
 
 **Only tested:**
-- That the pictures and the report show the recording faithfully. test/watch.py plays the saved SVGs,
-  and checks that no suitcase overlaps another or leaves its lane, that each counter goes up just
-  as an operation is seen, and that each accusation and example is true of what's on the screen.
-- That each method is the textbook's, with the same comparison count and final order, so that
-  insertion and merge sort never reorder equal weights.
-- That an example needs at most three suitcases.
+- That the SVG and the report show the timeline faithfully. test/watch.py plays the saved SVGs' markup.
+  It checks that no suitcase overlaps another or leaves its lane, that each counter goes up just as
+  an operation is seen to start, and that the tags, places, verdicts and examples are true of what's
+  played. It needs python3.
+- That all of that can really be seen. test/look.py compares Chromium's pixels with what watch.py
+  expects, at sampled moments of three pictures: each suitcase has to be solid, uncovered, inside its
+  cell and legible, and the counters and lights have to agree. It's skipped if there's no Chromium.
+  No other browser is tested, and nor are names in other alphabets.
+- That each method is the textbook's, with the same counts of comparisons and moves, and the same
+  final order.
+- That an example needs at most three suitcases, and is saved before the race that accuses its method.
 - Reading the luggage and the options.
