@@ -54,6 +54,13 @@ pub fn Layout.corner(self, cell: Cell) -> Point {
   Point { x: cell.column * cell_width, y: @top_of(cell.row) }
 }
 
+// Different cells never overlap on the page.
+pub proof fn cells_are_apart(layout: Layout, one: Cell, other: Cell) {
+  require one != other
+  claim (layout.corner(one).x - layout.corner(other).x).abs() >= cell_width
+    or (layout.corner(one).y - layout.corner(other).y).abs() >= cell_height
+}
+
 pub fn Layout.center(self, cell: Cell) -> Point {
   corner = @corner(cell)
   Point { x: corner.x + cell_width / 2, y: corner.y + cell_height / 2 }
