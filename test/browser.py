@@ -1,8 +1,11 @@
-"""Drives a headless Chromium through a pair of pipes, for look.py."""
+"""Drives a headless Chromium through a pair of pipes, for look.py and fit.py."""
 import contextlib
 import json
 import os
+import pathlib
+import shutil
 import subprocess
+import sys
 import tempfile
 
 
@@ -53,6 +56,15 @@ class Tab:
     def screenshot(self):
         """Returns a PNG in base64."""
         return self.call("Page.captureScreenshot", optimizeForSpeed=True)["data"]
+
+
+def chromium_or_skip():
+    """Returns Chromium's path, or ends the script as skipped."""
+    chromium = next(filter(None, map(shutil.which, ["chromium", "chromium-browser"])), None)
+    if chromium is None:
+        pathlib.Path(os.environ["SKIP_FILE"]).write_text("Chromium isn't installed")
+        sys.exit()
+    return chromium
 
 
 @contextlib.contextmanager

@@ -3,9 +3,7 @@
 
 watch.py reasons from the markup, so it can't tell that something is covered, cut off or illegible.
 """
-import os
 import pathlib
-import shutil
 import sys
 
 sys.dont_write_bytecode = True
@@ -77,12 +75,7 @@ def check_picture(tab, path, stride=1, lap=0):
 
 
 def main():
-    chromium = next(filter(None, map(shutil.which, ["chromium", "chromium-browser"])), None)
-    if chromium is None:
-        pathlib.Path(os.environ["SKIP_FILE"]).write_text("Chromium isn't installed")
-        return
-
-    with browser.open_tab(chromium) as tab:
+    with browser.open_tab(browser.chromium_or_skip()) as tab:
         # The smallest suitcase has the widest words, and the largest has a badge.
         watch.race(
             [
