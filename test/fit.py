@@ -1,6 +1,7 @@
 #!/usr/bin/env python3
 """Measures pictures in Chromium, and checks that they fit its window."""
 import collections
+import itertools
 import os
 import subprocess
 import sys
@@ -9,6 +10,9 @@ sys.dont_write_bytecode = True
 import browser
 
 PROJECTOR = (1280, 720)
+WINDOWS = [PROJECTOR, (400, 800), (3840, 400), (3840, 2160)]
+# This comes from NOTES.md.
+MOST_THAT_FIT_A_WINDOW = 24
 
 Box = collections.namedtuple("Box", "left top right bottom")
 
@@ -31,6 +35,36 @@ def boxes(tab, selector):
     return [Box(*box) for box in found]
 
 
+def check_framing(tab, path, count, window):
+    """A short race is as large as the window allows. A long one keeps its size, and scrolls."""
+    print("framing", path, count, window)
+    tab.open(path, *window)
+    (page,) = boxes(tab, ".page")
+    width, height = map(int, tab.run("document.documentElement.getAttribute('viewBox')").split()[2:])
+    if count <= MOST_THAT_FIT_A_WINDOW:
+        scale = min(window[0] / width, window[1] / height)
+        left, top = (window[0] - scale * width) / 2, (window[1] - scale * height) / 2
+        expected = Box(left, top, left + scale * width, top + scale * height)
+        travel = [0, 0]
+    else:
+        expected = Box(0, 0, width, height)
+        travel = [max(0, width - window[0]), max(0, height - window[1])]
+    assert all(abs(a - b) < 0.1 for a, b in zip(page, expected)), (page, expected)
+    assert tab.run("scrollTo(1e6, 1e6); [scrollX, scrollY]") == travel
+
+
+def check_windows(tab):
+    counts = [1, MOST_THAT_FIT_A_WINDOW, MOST_THAT_FIT_A_WINDOW + 1, 60]
+    for count, methods in itertools.product(counts, [[], ["heap"]]):
+        race(scrambled(count), methods)
+        for window in WINDOWS:
+            check_framing(tab, "race/race.svg", count, window)
+
+    # An example is short, however long its race was.
+    for window in WINDOWS:
+        check_framing(tab, "race/heap-example.svg", 2, window)
+
+
 def check_long_race_opens_in_view(tab):
     race(scrambled(100))
     tab.open("race/race.svg", *PROJECTOR)
@@ -40,6 +74,7 @@ def check_long_race_opens_in_view(tab):
 
 def main():
     with browser.open_tab(browser.chromium_or_skip()) as tab:
+        check_windows(tab)
         check_long_race_opens_in_view(tab)
 
 
