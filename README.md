@@ -88,6 +88,7 @@ than accuse a method without one.
   expects, at sampled moments of three pictures: each suitcase has to be solid, uncovered, inside its
   cell and legible, and the counters and lights have to agree. It's skipped if there's no Chromium.
   No other browser is tested, and nor are names in other alphabets.
+- That a picture fits the window or scrolls, as it should. test/fit.py measures that in Chromium.
 - That each method is the textbook's, with the same counts of comparisons and moves, and the same
   final order.
 - That an example needs at most three suitcases, and is saved before the race that accuses its method.

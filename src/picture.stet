@@ -60,13 +60,18 @@ fn draw(race: Race, drawings: [Html], heading: Str, notes: [Text], pace: Pace) -
 
   width = card_width + 2 * margin
   height = top - card_gap + margin
-  shown_width = if race.suitcases.size <= most_that_fit_a_window { "100%" } else { "{width}" }
+  (shown_width, shown_height) = if race.suitcases.size <= most_that_fit_a_window {
+    ("100%", "100%")
+  } else {
+    ("{width}", "{height}")
+  }
+
   note_lines = List.filled_by(
     notes.size,
     line => fitted_text(notes[line], "note", margin + 4, 66 + 20 * line, 7, card_width),
   )
   picture: Html = """
-    <svg xmlns="http://www.w3.org/2000/svg" viewBox="0 0 {width} {height}" width="{shown_width}">
+    <svg xmlns="http://www.w3.org/2000/svg" viewBox="0 0 {width} {height}" width="{shown_width}" height="{shown_height}">
     <title>{heading}</title>
     {style}{animation.reel_window()}
     <rect class="page" width="{width}" height="{height}"/>
