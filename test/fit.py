@@ -1,5 +1,5 @@
 #!/usr/bin/env python3
-"""Measures pictures in Chromium, and checks that they fit its window."""
+"""Measures pictures in Chromium, and checks that they fit its window, and words their places."""
 import collections
 import itertools
 import os
@@ -72,10 +72,23 @@ def check_long_race_opens_in_view(tab):
     assert 0 <= first.left and first.right <= PROJECTOR[0], first
 
 
+def is_inside(words, place):
+    """Only widths are compared, since a line of text has blank space above and below it."""
+    return place.left <= words.left and words.right <= place.right
+
+
+def check_wide_name(tab):
+    race(["ლილული:1", "Ana:2"], ["heap"])
+    tab.open("race/race.svg", *PROJECTOR)
+    name, tag = boxes(tab, ".owner")[0], boxes(tab, ".tag")[0]
+    assert is_inside(name, tag), (name, tag)
+
+
 def main():
     with browser.open_tab(browser.chromium_or_skip()) as tab:
         check_windows(tab)
         check_long_race_opens_in_view(tab)
+        check_wide_name(tab)
 
 
 if __name__ == "__main__":
