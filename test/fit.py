@@ -3,6 +3,8 @@
 import collections
 import itertools
 import os
+import random
+import string
 import subprocess
 import sys
 
@@ -13,6 +15,13 @@ PROJECTOR = (1280, 720)
 WINDOWS = [PROJECTOR, (400, 800), (3840, 400), (3840, 2160)]
 # This comes from NOTES.md.
 MOST_THAT_FIT_A_WINDOW = 24
+
+# Wide and narrow letters from many alphabets, and symbols. Some take several code points.
+OTHER_LETTERS = [
+    *"æŒǄễШщюгΩωԺաლთשיشاﷺᐊᙱ山あ한ณகஊ—‱★①⟹😀",
+    *["e\u0301", "क्षि", "❤️", "✈️", "🇬🇧", "👩‍👩‍👧‍👦"],
+]
+LETTERS = [*string.ascii_letters, *string.digits, *string.punctuation, *OTHER_LETTERS]
 
 Box = collections.namedtuple("Box", "left top right bottom")
 
@@ -77,18 +86,38 @@ def is_inside(words, place):
     return place.left <= words.left and words.right <= place.right
 
 
-def check_wide_name(tab):
-    race(["ლილული:1", "Ana:2"], ["heap"])
+def check_tags(tab, names):
+    """Each name is inside its tag, on the smallest of suitcases."""
+    race([*(f"{name}:1" for name in names), "Heavy:2"], ["insertion"])
     tab.open("race/race.svg", *PROJECTOR)
-    name, tag = boxes(tab, ".owner")[0], boxes(tab, ".tag")[0]
-    assert is_inside(name, tag), (name, tag)
+    shown = zip([*names, "Heavy"], boxes(tab, ".owner"), boxes(tab, ".tag"), strict=True)
+    spilled = [name for name, words, tag in shown if not is_inside(words, tag)]
+    assert not spilled, f"{len(spilled)} names run off their tags, such as {spilled[:5]}"
+
+
+def check_captions(tab, name):
+    """An example names its pair in a note, and in the verdict that's beside the belt."""
+    race([f"{name}:1"] * 2, ["heap"])
+    tab.open("race/heap-example.svg", *PROJECTOR)
+    (card,), (belt,), (verdict,) = (boxes(tab, each) for each in [".card", ".belt", ".detail"])
+    assert is_inside(verdict, card._replace(left=belt.right)), (name, verdict, card)
+    assert all(is_inside(note, card) for note in boxes(tab, ".note")), name
+
+
+def check_names(tab):
+    generator = random.Random(1)
+    mixed = ["".join(generator.choices(LETTERS, k=generator.randint(2, 12))) for _ in range(300)]
+    check_tags(tab, [letter * count for letter in LETTERS for count in range(1, 13)] + mixed)
+    for letter, count in itertools.product(["O", "W", "n", "%", "Ш", "ლ", "—", "❤️"], range(4, 12)):
+        check_captions(tab, letter * count)
 
 
 def main():
     with browser.open_tab(browser.chromium_or_skip()) as tab:
         check_windows(tab)
         check_long_race_opens_in_view(tab)
-        check_wide_name(tab)
+        check_names(tab)
+        check_tags(tab, ["ლილული"])
 
 
 if __name__ == "__main__":
