@@ -30,5 +30,7 @@
 - A weight must be above 0. One with more than 3 decimals is refused, since rounding could make a tie.
 - A name can't be blank, be made only of invisible characters or hold control characters, but names
   may repeat. A tag shows up to 11 letters, and its tooltip has the whole name.
+- A name is squeezed to the width of its tag if need be. One with accents, symbols or another
+  alphabet is always drawn at an estimated width, so it may be a little stretched or squeezed.
 - In a CSV file, blank rows and an `owner,weight` heading are skipped. A file with no suitcases is refused.
 - A race of up to 24 suitcases fits itself to the window. A longer one keeps its size, and scrolls.

@@ -87,8 +87,9 @@ than accuse a method without one.
 - That all of that can really be seen. test/look.py compares Chromium's pixels with what watch.py
   expects, at sampled moments of three pictures: each suitcase has to be solid, uncovered, inside its
   cell and legible, and the counters and lights have to agree. It's skipped if there's no Chromium.
-  No other browser is tested, and nor are names in other alphabets.
-- That a picture fits the window or scrolls, as it should. test/fit.py measures that in Chromium.
+  No other browser is tested.
+- That a picture fits the window or scrolls, as it should, and that names in many alphabets are no
+  wider than their tags. test/fit.py measures those in Chromium, with the fonts that are installed.
 - That each method is the textbook's, with the same counts of comparisons and moves, and the same
   final order.
 - That an example needs at most three suitcases, and is saved before the race that accuses its method.

@@ -66,7 +66,7 @@ fn verdict(race: Race, lane: Lane) -> Html {
     "{short_name(race.suitcases[pair.second])} passed {short_name(race.suitcases[pair.first])}"
   """
     <text class="verdict reordered" x="112" y="150">Equal weights reordered</text>
-    {fitted_text(passed, "detail", 112, 172, 7, 190)}
+    {fitted_text(passed, "detail", 112, 172, 8, 190)}
     """
 }
 

@@ -7,22 +7,40 @@ import ./luggage { Suitcase }
 // How far down a cell the wheels touch the ground.
 pub const ground = 52
 
-// Roughly how wide a letter is, in tenths of an average one.
-fn breadth(letter: Char) -> Int {
-  match letter {
+// Roughly how wide a letter is with its accents, in tenths of an average one.
+fn breadth(letter: Str) -> Int {
+  base = letter.char_list()[0]
+  match base {
     'm' | 'w' | 'M' | 'W' | '@' | '…' => 17
-    'i' | 'j' | 'l' | 'I' | ' ' | '.' | ',' => 5
-    else => if unicode.is_upper(letter) { 13 } else { 10 * unicode.char_width(letter) }
+    'i' | 'j' | 'l' | 'I' | ' ' | '.' | ',' | '-' | '\'' | '’' => 5
+    _ if unicode.display_width(letter) == 0 => 0
+    _ if is_square(base) => 20
+    else => if unicode.is_upper(base) { 13 } else { 10 }
   }
 }
 
-// Squeezes text that would be wider than `room`, since a picture can't measure its reader's font.
+// Symbols, emoji and the letters of most Asian scripts are about as wide as they're tall.
+fn is_square(letter: Char) -> Bool {
+  match unicode.script(letter) {
+    :latin | :greek | :cyrillic | :armenian | :georgian | :hebrew | :arabic | :thai => false
+    else => Int(letter) > 0x7f
+  }
+}
+
+// Whether the style sheet's fonts keep close to `breadth` for this character.
+fn is_predictable(letter: Char) -> Bool {
+  letter is 'a'..='z' | 'A'..='Z' | '0'..='9' | ' ' | '.' | ','
+}
+
+// A picture can't measure its reader's font. So unless the text is predictable and fits in `room`,
+// the browser is told how wide to make it.
 pub fn fitted_text(text: Str, class: Str, x: Int, y: Int, letter_width: Int, room: Int) -> Html {
-  if text.char_list().sum(breadth) * letter_width <= 10 * room {
+  width = (unicode.graphemes(text).map(breadth).sum() * letter_width).ceil_div(10)
+  if width <= room and text.char_list().all(is_predictable) {
     return "<text class='{class}' x='{x}' y='{y}'>{text}</text>"
   }
 
-  "<text class='{class}' x='{x}' y='{y}' textLength='{room}' lengthAdjust='spacingAndGlyphs'>{text}</text>"
+  "<text class='{class}' x='{x}' y='{y}' textLength='{min(width, room)}' lengthAdjust='spacingAndGlyphs'>{text}</text>"
 }
 
 // The owner's name, cut to what a tag can hold.

@@ -21,3 +21,8 @@ test "badges number the suitcases of each shared weight, and no others" {
   badges = drawings(["A:5", "B:7", "C:5.0", "D:9", "E:7", "F:5"]).map(drawing => badge(drawing))
   expect badges == [1, 1, 2, none, 2, 3]
 }
+
+test "a short name in other letters is given a width of its own, not the whole tag's" {
+  (name, width) = each(("Zoë", 20), ("Ян", 14), ("山田", 24), ("❤️", 12), ("A\u{200b}B", 16))
+  expect drawings(["{name}:9"])[0].contains("textLength='{width}'")
+}
