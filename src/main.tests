@@ -1,5 +1,5 @@
 // These tests run the real main on a simulated machine.
-import server/scenarios { CommandResult, read_file, run_command, write_file }
+import server/scenarios { CommandResult, check_concurrent, read_file, run_command, write_file }
 
 fn with_tool(scene: fn()) {
   files = [("class.csv", "owner,weight\nAna,12\nBen,12\nCy,7.5\n".bytes)]
@@ -142,4 +142,12 @@ test "an example from an earlier race is removed, and other files are left alone
     expect read_file("race/heap-example.svg") is none
     expect saved("race/lesson-example.svg") == "mine"
   })
+}
+
+test "two runs at once leave one's race with its own examples" with scenarios {
+  // Heap sort reorders the first two of these, and has nothing to reorder in the last.
+  luggage = ["Ana:1 Ben:1", "Cy:2 Di:2", "Eve:1 Flo:2"]
+  first = each(0..luggage.size)
+  second = (first + each(1, 2)) % luggage.size
+  with_tool(() => check_concurrent("{luggage[first]} -m heap", "{luggage[second]} -m heap"))
 }
