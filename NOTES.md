@@ -33,4 +33,5 @@
 - A name is squeezed to the width of its tag if need be. One with accents, symbols or another
   alphabet is always drawn at an estimated width, so it may be a little stretched or squeezed.
 - In a CSV file, blank rows and an `owner,weight` heading are skipped. A file with no suitcases is refused.
+- Runs that save to the same folder at once take turns, so one may wait for the other.
 - A race of up to 24 suitcases fits itself to the window. A longer one keeps its size, and scrolls.

@@ -93,4 +93,5 @@ than accuse a method without one.
 - That each method is the textbook's, with the same counts of comparisons and moves, and the same
   final order.
 - That an example needs at most three suitcases, and is saved before the race that accuses its method.
+- That two runs into one folder don't mix their pictures.
 - Reading the luggage and the options.

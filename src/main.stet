@@ -71,6 +71,9 @@ fn example_path(folder: Path, method: Method) -> Path { "{folder}/{method.name}-
 // leave a race that accuses a method without one.
 fn save_pictures(race: Race, folder: Path, pace: Pace) -> List<Path> {
   io.make_folders(folder)
+
+  // Another run could otherwise replace or remove these examples before their race is saved.
+  _lock = io.lock("{folder}/")
   var saved = List<Path>(), accused = List<Method>()
   for lane in race.lanes {
     example = lane.accusation else continue

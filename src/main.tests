@@ -145,6 +145,8 @@ test "an example from an earlier race is removed, and other files are left alone
 }
 
 test "two runs at once leave one's race with its own examples" with scenarios {
+  set_time_limit(120s)
+
   // Heap sort reorders the first two of these, and has nothing to reorder in the last.
   luggage = ["Ana:1 Ben:1", "Cy:2 Di:2", "Eve:1 Flo:2"]
   first = each(0..luggage.size)
