@@ -7,6 +7,13 @@
   version in each lane.
 - **Should a method be accused if it reorders equal weights only on other luggage?** Here it isn't.
   The example always comes from the teacher's own suitcases.
+- **What should a run that's interrupted leave?** Here each picture is replaced whole, one at a time.
+  So Ctrl-C or a full disk can leave the old race beside the new examples, or the new race beside an
+  old one. Removing the old pictures first would prevent that, but would lose them.
+- **May a name hold a colon?** Here it may. So `Ana:12,Ben:7`, with no space, is taken without a
+  warning for one suitcase of 7 kg that belongs to "Ana:12,Ben".
+- **Should long names that begin alike be told apart?** Here "Passenger 10" and "Passenger 11" are both
+  cut to "Passenger …", on their tags and in the verdict. Only the badges and tooltips differ.
 
 ## Rules that must always hold
 1. Every suitcase is visible exactly once in each lane, at all times. From the start to the

@@ -71,8 +71,9 @@ timeline, so all that's on the screen or in the report is only tested.
 - In the timeline, each suitcase has one journey. It never jumps, never leaves its lane's floor, and
   never shares any part of a cell with another. It moves only during a recorded step that moves it,
   and by the end of that step it stands where the recording has it.
-- At every moment of the timeline, the counters equal the comparisons and moves that have begun.
-  Each recorded comparison has one light, on its two suitcases and within its own beat.
+- At every moment of the timeline, the counters equal the recorded comparisons and moves whose steps
+  have begun. That a suitcase sets off just as its step begins is only tested. Each recorded
+  comparison has one light, on its two suitcases and within its own beat.
 - A lane is accused if, and only if, two equal weights traded order in it. Its example is a run of the
   same method on some of the same suitcases, in their original order, in which that pair trades too.
 
@@ -91,7 +92,7 @@ than accuse a method without one.
 - That a picture fits the window or scrolls, as it should, and that names in many alphabets are no
   wider than their tags. test/fit.py measures those in Chromium, with the fonts that are installed.
 - That each method is the textbook's, with the same counts of comparisons and moves, and the same
-  final order.
+  final order. The proofs alone would let a method look at a weight without counting a comparison.
 - That an example needs at most three suitcases, and is saved before the race that accuses its method.
 - That two runs into one folder don't mix their pictures.
 - Reading the luggage and the options.
