@@ -1,15 +1,6 @@
 # Notes
 
 ## Open questions
-- **What is a move?** SPEC.md doesn't say. Here it's one suitcase going from one spot to another, so
-  a swap is two moves, and a trip to the holding area and back is two as well.
-- **Which version of each method?** Textbooks differ, and so do their counts. README.md names the
-  version in each lane.
-- **Should a method be accused if it reorders equal weights only on other luggage?** Here it isn't.
-  The example always comes from the teacher's own suitcases.
-- **What should a run that's interrupted leave?** Here each picture is replaced whole, one at a time.
-  So Ctrl-C or a full disk can leave the old race beside the new examples, or the new race beside an
-  old one. Removing the old pictures first would prevent that, but would lose them.
 - **May a name hold a colon?** Here it may. So `Ana:12,Ben:7`, with no space, is taken without a
   warning for one suitcase of 7 kg that belongs to "Ana:12,Ben".
 - **Should long names that begin alike be told apart?** Here "Passenger 10" and "Passenger 11" are both
@@ -22,18 +13,20 @@
 3. A method is accused of reordering equal weights only with an example in which it really does.
 4. If equal weights trade order in a lane, I'm told, and I get a small example of it.
 5. Every lane ends with all the suitcases on the belt, from lightest to heaviest.
-6. Each lane does what the method in its title does, so insertion and merge sort never reorder
-   equal weights.
+6. Each lane does what the method in its title does, in the version that README.md names. So
+   insertion and merge sort never reorder equal weights.
 
 ## Other rules
 - A picture waits 3 beats before the start and 10 after the last finish. Unless `--once` is given,
   it then cuts back to the start, with the counters at zero.
+- A move is one suitcase going from one spot to another, so a swap is two.
 - A counter goes up as its step begins, so a swap adds 2 at once, and takes two beats.
 - A suitcase that's already where a swap would put it doesn't move, and no move is counted.
 - Lanes with the same total of comparisons and moves share a place.
 - Lanes come in the order that their methods were named, and one that's named twice gets one lane.
 - If several pairs trade order in a lane, the example is about the leftmost pair of neighbors that did.
-- "Kept in order" is only about this luggage. With no equal weights, the report says "none".
+- A lane is accused only for what it did to this luggage, and "kept in order" says nothing of any
+  other. With no equal weights, the report says "none".
 - A weight must be above 0. One with more than 3 decimals is refused, since rounding could make a tie.
 - A name can't be blank, be made only of invisible characters or hold control characters, but names
   may repeat. A tag shows up to 11 letters, and its tooltip has the whole name.
@@ -41,4 +34,5 @@
   alphabet is always drawn at an estimated width, so it may be a little stretched or squeezed.
 - In a CSV file, blank rows and an `owner,weight` heading are skipped. A file with no suitcases is refused.
 - Runs that save to the same folder at once take turns, so one may wait for the other.
+- Each picture is replaced whole, and an interrupted run keeps the old ones that it hasn't yet replaced.
 - A race of up to 24 suitcases fits itself to the window. A longer one keeps its size, and scrolls.

@@ -38,6 +38,9 @@ Open the pictures in a web browser. For all five methods on ten suitcases, playe
 
 It exits with 2 for bad options or luggage, and with 3 if it can't save or print.
 
+A run that's interrupted, as by Ctrl-C or a full disk, keeps the old pictures that it hasn't yet
+replaced. The folder may then hold pictures of two runs, and running the command again mends it.
+
 Six to sixteen suitcases suit a projector. There's no limit, but the picture grows with the work:
 100 suitcases make 2 MB, and 1,000 make 170 MB.
 
@@ -46,6 +49,8 @@ Six to sixteen suitcases suit a projector. There's no limit, but the picture gro
 Two suitcases light up yellow while they're compared. A pale band covers the part of the belt that's
 being sorted. Purple badges number equal weights in the order that they arrived, and at the finish,
 a pair that traded order lights up pink. A swap counts as two moves, and the least work wins.
+
+A letter with many accents stacked on it may spill above or below its tag.
 
 | Method | The version that races | Holding area |
 |-|-|-|
@@ -95,4 +100,5 @@ than accuse a method without one.
   final order. The proofs alone would let a method look at a weight without counting a comparison.
 - That an example needs at most three suitcases, and is saved before the race that accuses its method.
 - That two runs into one folder don't mix their pictures.
+- That an interrupted run leaves each picture old or new, and that running it again mends the folder.
 - Reading the luggage and the options.

@@ -153,3 +153,27 @@ test "two runs at once leave one's race with its own examples" with scenarios {
   second = (first + each(1, 2)) % luggage.size
   with_tool(() => check_concurrent("{luggage[first]} -m heap", "{luggage[second]} -m heap"))
 }
+
+// The race and then each method's example, or none for one that isn't there.
+fn pictures(folder: Str) -> List<Text?> {
+  names: List<Text> = ["race"] + Method.all.map(method => "{method.name}-example")
+  names.map(name => read_file("{folder}/{name}.svg"))
+}
+
+test "an interrupted run keeps what it hasn't replaced, and a second mends it" with scenarios {
+  set_time_limit(120s)
+
+  // This replaces the race and heap sort's example, and removes quick sort's.
+  command = "Di:2 Eve:2 -m heap"
+  with_tool(() => {
+    expect run_command("-f class.csv -m heap -m quick").exit_code == 0
+    expect run_command("{command} -o finished").exit_code == 0
+    (earlier, finished) = (pictures("race"), pictures("finished"))
+
+    simulate(() => { _ = run_command(command) })
+    for at, left in pictures("race") { expect left == earlier[at] or left == finished[at] }
+
+    expect run_command(command).exit_code == 0
+    expect pictures("race") == finished
+  })
+}
