@@ -94,6 +94,58 @@ test "the race is saved, with each suitcase drawn once in each lane" with scenar
   })
 }
 
+test "long names that begin alike show their ends, in tags and sentences" with scenarios {
+  with_tool(() => {
+    command = "'Passenger 10:12' 'Passenger 11:12' 'Passenger 12:7' -m selection"
+    expect run_command(command).stdout == """
+      Place  Method          Comparisons  Moves  Equal weights
+      1st    Selection sort            3      2  reordered
+
+      Selection sort put #2 Passenger 11 (12 kg) ahead of #1 Passenger 10 (12 kg). It does so with just these 3:
+        before  #1 Passenger 10 (12 kg), #2 Passenger 11 (12 kg), #3 Passenger 12 (7 kg)
+        after   #3 Passenger 12 (7 kg), #2 Passenger 11 (12 kg), #1 Passenger 10 (12 kg)
+
+      Saved race/race.svg
+      Saved race/selection-example.svg
+
+      """
+    example = saved("race/selection-example.svg")
+    for svg in [saved("race/race.svg"), example] {
+      expect [10, 11, 12].all(number => svg.contains(">Passe…er {number}<"))
+      expect svg.contains(">Passe…er 11 passed Passe…er 10<")
+      expect svg.contains("<title>Passenger 10 (12 kg)</title>")
+    }
+
+    expect example.contains("and Passe…er 10 arrives before Passe…er 11.<")
+  })
+}
+
+test "sentences give the badges of two suitcases with one owner" with scenarios {
+  // The second example has no suitcase with badge 2.
+  (luggage, comparisons, second, lightest) =
+    each(("Ana:5 Ana:5 Bo:1", 3, 2, "#3 Bo"), ("Ana:5 Bo:5 Ana:5 Cy:1", 6, 3, "#4 Cy"))
+  with_tool(() => {
+    expect run_command("{luggage} -m selection").stdout == """
+      Place  Method          Comparisons  Moves  Equal weights
+      1st    Selection sort            {comparisons}      2  reordered
+
+      Selection sort put #{second} Ana (5 kg) ahead of #1 Ana (5 kg). It does so with just these 3:
+        before  #1 Ana (5 kg), #{second} Ana (5 kg), {lightest} (1 kg)
+        after   {lightest} (1 kg), #{second} Ana (5 kg), #1 Ana (5 kg)
+
+      Saved race/race.svg
+      Saved race/selection-example.svg
+
+      """
+    example = saved("race/selection-example.svg")
+    for svg in [saved("race/race.svg"), example] {
+      expect svg.count(">Ana<") == 2 and svg.contains(">Ana ({second}) passed Ana (1)<")
+    }
+
+    expect example.contains("and Ana (1) arrives before Ana ({second}).<")
+  })
+}
+
 test "an owner's name can't add markup" with scenarios {
   with_tool(() => {
     expect run_command("'<script>&:3' -m heap").exit_code == 0
