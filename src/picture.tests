@@ -1,0 +1,105 @@
+// Reads the words back from the pictures, for luggage whose owners are easily mixed up.
+import unicode
+import ./luggage { Suitcase }
+import ./methods { Method }
+
+table Owner         | typed: Str {
+  ana               | "Ana"
+  lowercase_ana     | "ana"
+  ana_with_break    | "An\u{200b}a"
+  jo_ann            | "Jo Ann"
+  jo_ann_far_apart  | "Jo  Ann"
+  jo_ann_unbroken   | "Jo\u{a0}Ann"
+  joann             | "JoAnn"
+  passenger_1       | "Passenger 1"
+  passenger_10      | "Passenger 10"
+  passenger_11      | "Passenger 11"
+  passenger_a_smith | "Passenger A Smith"
+  passenger_b_smith | "Passenger B Smith"
+  like_a_cut_tag    | "Passenger …"
+  like_both_ends    | "Passe…er 10"
+  bronte            | "Zoë A. Brontë"
+  bronte_with_marks | "Zoe\u{308} A. Bronte\u{308}"
+  bronson           | "Zoe\u{308} A. Bronson"
+}
+
+// Undoes the differences between those names that a reader can't see.
+fn seen(text: Str) -> Text {
+  text.replace("\u{200b}", "").replace("  ", " ").replace("\u{a0}", " ").replace("e\u{308}", "ë")
+}
+
+fn letters(name: Str, start: Size, end: Size) -> Text {
+  unicode.graphemes(name).list()[start..end].join("")
+}
+
+// A plain model of the tag that a name gets among these names.
+fn expected_tag(name: Str, names: [Text]) -> Text {
+  size = unicode.grapheme_count(name)
+  if size <= 11 { return name }
+  cut = "{letters(name, 0, 10)}…"
+  clashes = names.any(
+    other => other != name
+      and (other == cut
+        or (unicode.grapheme_count(other) > 11 and other.starts_with(letters(name, 0, 10))))
+  )
+  if clashes { "{letters(name, 0, 5)}…{letters(name, size - 5, size)}" } else { cut }
+}
+
+// What the markup's first text of this class says.
+fn words(svg: Str, class: Str) -> Text? {
+  element = try svg.cut_text("class='{class}'").1
+  seen((try element.cut('>').1).cut('<').0)
+}
+
+data Drawn { tag: Text, badge: Text? }
+
+fn drawn_suitcases(svg: Str) -> List<Drawn> {
+  groups = svg.split_text(`<g class="suitcase"`).list()[1..]
+  groups.map(group => Drawn {
+    tag: words(group, "owner") else panic("every suitcase has a tag"),
+    badge: words(group, "turn"),
+  })
+}
+
+fn called(suitcase: Drawn, beside: Drawn) -> Text {
+  if suitcase.tag != beside.tag { return suitcase.tag }
+  "{suitcase.tag} ({suitcase.badge else panic("equal weights have badges")})"
+}
+
+fn expect_told_apart(owned: [(Owner, Int)], method: Method) {
+  suitcases = luggage.from_arguments(owned.map(((owner, weight)) => "{owner.typed}:{weight}"))
+  race = Race.new(suitcases, [method])
+  pace = Pace { beat: 1s, repeats: false }
+  race_svg = of_race(race, pace)
+  drawn = drawn_suitcases(race_svg)
+  names: List<Text> = owned.map(((owner, _)) => seen(owner.typed))
+  expect drawn.map(suitcase => suitcase.tag) == names.map(name => expected_tag(name, names))
+
+  example = race.lanes[0].accusation else return
+  example_svg = of_example(race, example, pace)
+  expect drawn_suitcases(example_svg) == example.kept.map(suitcase => drawn[suitcase])
+
+  pair = example.lane_pair()
+  first = called(drawn[pair.first], drawn[pair.second])
+  second = called(drawn[pair.second], drawn[pair.first])
+  expect words(race_svg, "detail") == "{second} passed {first}"
+  expect words(example_svg, "detail") == "{second} passed {first}"
+  expect words(example_svg, "note")
+    == "Both cases weigh {owned[pair.first].1} kg, and {first} arrives before {second}."
+  expect first != second
+}
+
+test "any two owners are told apart" {
+  expect_told_apart([(each(Owner.all), 5), (each(Owner.all), 5)], :heap)
+}
+
+test "a tag keeps its ends in an example without the name that it clashed with" {
+  expect_told_apart([(:passenger_10, 5), (:ana, 5), (:passenger_11, 9)], :heap)
+}
+
+type Heft = Int where 1 <= it <= 3
+type Owned = List<(Owner, Heft)> where 1 <= it.size <= 12
+
+test "tags and sentences tell apart the suitcases of any luggage" (owned: Owned, method: Method) {
+  expect_told_apart(owned.map(((owner, weight)) => (owner, Int(weight))), method)
+}
