@@ -3,8 +3,6 @@
 ## Open questions
 - **May a name hold a colon?** Here it may. So `Ana:12,Ben:7`, with no space, is taken without a
   warning for one suitcase of 7 kg that belongs to "Ana:12,Ben".
-- **Should long names that begin alike be told apart?** Here "Passenger 10" and "Passenger 11" are both
-  cut to "Passenger …", on their tags and in the verdict. Only the badges and tooltips differ.
 
 ## Rules that must always hold
 1. Every suitcase is visible exactly once in each lane, at all times. From the start to the
@@ -15,6 +13,8 @@
 5. Every lane ends with all the suitcases on the belt, from lightest to heaviest.
 6. Each lane does what the method in its title does, in the version that README.md names. So
    insertion and merge sort never reorder equal weights.
+7. A sentence in a picture never calls two suitcases the same thing, and I can find each by its tag
+   and badge.
 
 ## Other rules
 - A picture waits 3 beats before the start and 10 after the last finish. Unless `--once` is given,
@@ -29,7 +29,14 @@
   other. With no equal weights, the report says "none".
 - A weight must be above 0. One with more than 3 decimals is refused, since rounding could make a tie.
 - A name can't be blank, be made only of invisible characters or hold control characters, but names
-  may repeat. A tag shows up to 11 letters, and its tooltip has the whole name.
+  may repeat.
+- A tag shows up to 11 letters, and its tooltip has the whole name. A wide letter, such as 山, counts as two.
+- If different names would be cut to the same tag, each that's cut shows its first five letters, "…"
+  and its last five instead. A suitcase has the same tag and badge in an example as in the race.
+- The verdict and an example's opening sentence call two suitcases by their tags, and add both badge
+  numbers if the tags read alike.
+- Names or tags count as the same if they differ only in invisible characters, in the kind or number
+  of spaces between words, or in how a letter was typed (é as one character or two, ﬁ or fi).
 - A name is squeezed to the width of its tag if need be. One with accents, symbols or another
   alphabet is always drawn at an estimated width, so it may be a little stretched or squeezed.
 - In a CSV file, blank rows and an `owner,weight` heading are skipped. A file with no suitcases is refused.

@@ -50,7 +50,10 @@ Two suitcases light up yellow while they're compared. A pale band covers the par
 being sorted. Purple badges number equal weights in the order that they arrived, and at the finish,
 a pair that traded order lights up pink. A swap counts as two moves, and the least work wins.
 
-A letter with many accents stacked on it may spill above or below its tag.
+A long name is cut short on its tag, and its tooltip has all of it. Names that would be cut to the
+same tag show both ends instead, as in "Passe…er 11 passed Passe…er 10". If a pair's tags still read
+alike, the sentences about it give their badge numbers, as in "Ana (2) passed Ana (1)". A letter with
+many accents stacked on it may spill above or below its tag.
 
 | Method | The version that races | Holding area |
 |-|-|-|
@@ -96,6 +99,8 @@ than accuse a method without one.
   No other browser is tested.
 - That a picture fits the window or scrolls, as it should, and that names in many alphabets are no
   wider than their tags. test/fit.py measures those in Chromium, with the fonts that are installed.
+- That names get the right tags, and that a sentence never calls two suitcases the same thing.
+  src/picture.tests reads both back from the pictures, for names that are easily mixed up.
 - That each method is the textbook's, with the same counts of comparisons and moves, and the same
   final order. The proofs alone would let a method look at a weight without counting a comparison.
 - That an example needs at most three suitcases, and is saved before the race that accuses its method.

@@ -24,7 +24,9 @@ pub fn Suitcase.kilograms(self) -> Text { @weight.text().without_trailing_zeros(
 
 pub fn Suitcase.label(self) -> Text { "{@owner} ({@kilograms()} kg)" }
 
-fn is_invisible(letter: Char) -> Bool { letter.is_space() or unicode.is_default_ignorable(letter) }
+pub fn is_invisible(letter: Char) -> Bool {
+  letter.is_space() or unicode.is_default_ignorable(letter)
+}
 
 fn parse_suitcase(owner: Str, weight: Str, place: Str) -> Suitcase {
   name = unicode.trim(owner)

@@ -2,7 +2,7 @@
 import markup
 import ./animation { Key, Playback, Point, reel_height, reel_width }
 import ./race { Lane, Race }
-import ./suitcase_art { fitted_text, short_name }
+import ./suitcase_art { fitted_text }
 import ./tally { Counter, Tally }
 import ./timeline { readings, tick_of }
 
@@ -61,9 +61,8 @@ fn verdict(race: Race, lane: Lane) -> Html {
     return "<text class='verdict kept' x='112' y='150'>Equal weights kept in order</text>"
   }
 
-  pair = example.lane_pair()
-  passed =
-    "{short_name(race.suitcases[pair.second])} passed {short_name(race.suitcases[pair.first])}"
+  (first, second) = race.names(example.lane_pair())
+  passed = "{second} passed {first}"
   """
     <text class="verdict reordered" x="112" y="150">Equal weights reordered</text>
     {fitted_text(passed, "detail", 112, 172, 8, 190)}

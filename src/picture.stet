@@ -6,7 +6,7 @@ import ./layout { Layout, cell_width }
 import ./panels
 import ./race { Lane, Race }
 import ./reordering { Example }
-import ./suitcase_art { fitted_text, short_name }
+import ./suitcase_art { fitted_text }
 import ./timeline { tick_of, ticks_per_beat }
 
 const style: Html = embed "style.html"
@@ -87,21 +87,29 @@ pub fn of_race(race: Race, pace: Pace) -> Text {
   var key = "The pale band is the part being sorted."
   if race.has_ties() { key += " Badges number equal weights as they arrived." }
   notes: List<Text> = ["Weights are in kg. Each comparison or move takes one beat.", key]
-  draw(race, suitcase_art.draw_all(race.suitcases), "Sorting the Suitcases", notes, pace)
+  draw(
+    race,
+    suitcase_art.draw_all(race.suitcases, race.markings),
+    "Sorting the Suitcases",
+    notes,
+    pace,
+  )
 }
 
 // An example is a race with one lane, which plays the very run that the example was found in. Its
 // suitcases look as they do in the full race.
 pub fn of_example(race: Race, example: Example, pace: Pace) -> Text {
-  drawings = suitcase_art.draw_all(race.suitcases)
+  drawings = suitcase_art.draw_all(race.suitcases, race.markings)
   suitcases = example.run.floor.suitcases
-  (first, second) = (suitcases[example.pair.first], suitcases[example.pair.second])
+  markings = example.kept.map(suitcase => race.markings[suitcase])
+  kilograms = suitcases[example.pair.first].kilograms()
+  (first, second) = race.names(example.lane_pair())
   draw(
-    Race { suitcases, lanes: [Lane.new(example.run)] },
+    Race { suitcases, markings, lanes: [Lane.new(example.run)] },
     example.kept.map(suitcase => drawings[suitcase]),
     "{example.run.method.title} reorders equal weights",
     [
-      "Both cases weigh {first.kilograms()} kg, and {short_name(first)} arrives before {short_name(second)}.",
+      "Both cases weigh {kilograms} kg, and {first} arrives before {second}.",
       "Watch which one ends up first.",
     ],
     pace,

@@ -1,5 +1,6 @@
 // A race: one lane for each method, all starting from the same luggage.
 import ./luggage { Suitcase }
+import ./markings { Marking, mark_all }
 import ./methods { Method, Run }
 import ./reordering { Example, Pair, find_trade, reduce, trades_order }
 import ./tally { Tally, running_tallies }
@@ -31,7 +32,11 @@ pub fn Lane.total(self) -> Tally {
   @tallies[@tallies.size - 1]
 }
 
-pub data Race { suitcases: List<Suitcase>, lanes: List<Lane> }
+pub data Race {
+  suitcases: List<Suitcase>,
+  markings: List<Marking>,  // one for each suitcase
+  lanes: List<Lane>,
+}
 
 pub fn Race.new(suitcases: [Suitcase], entrants: [Method]) -> Race {
   claim result.suitcases == suitcases and result.lanes.size == entrants.size
@@ -39,7 +44,14 @@ pub fn Race.new(suitcases: [Suitcase], entrants: [Method]) -> Race {
     lane.run.method == entrants[at] and lane.run.floor.suitcases == suitcases
   }
 
-  Race { suitcases: copy suitcases, lanes: entrants.map(method => Lane.new(method.run(suitcases))) }
+  lanes = entrants.map(method => Lane.new(method.run(suitcases)))
+  Race { suitcases: copy suitcases, markings: mark_all(suitcases), lanes }
+}
+
+// What a sentence calls the first and the second of a pair of equal weights.
+pub fn Race.names(self, pair: Pair) -> (Text, Text) {
+  (first, second) = (@markings[pair.first], @markings[pair.second])
+  (first.name_beside(second), second.name_beside(first))
 }
 
 pub fn Race.has_ties(self) -> Bool {

@@ -3,6 +3,7 @@ import markup
 import unicode
 import ./layout { cell_width }
 import ./luggage { Suitcase }
+import ./markings { Marking }
 
 // How far down a cell the wheels touch the ground.
 pub const ground = 52
@@ -43,12 +44,8 @@ pub fn fitted_text(text: Str, class: Str, x: Int, y: Int, letter_width: Int, roo
   "<text class='{class}' x='{x}' y='{y}' textLength='{min(width, room)}' lengthAdjust='spacingAndGlyphs'>{text}</text>"
 }
 
-// The owner's name, cut to what a tag can hold.
-pub fn short_name(suitcase: Suitcase) -> Text { unicode.truncate(suitcase.owner, 11) }
-
-// `heft` runs from 0 for the lightest weight to 100 for the heaviest. `turn` is the suitcase's
-// place among those of the same weight, if there are any.
-fn draw(suitcase: Suitcase, heft: Int, turn: Int?) -> Html {
+// `heft` runs from 0 for the lightest weight to 100 for the heaviest.
+fn draw(suitcase: Suitcase, marking: Marking, heft: Int) -> Html {
   width = 56 + 2 * (heft * 6 / 100)
   height = 33 + heft * 12 / 100
   middle = cell_width / 2
@@ -60,8 +57,8 @@ fn draw(suitcase: Suitcase, heft: Int, turn: Int?) -> Html {
 
   weight =
     fitted_text(suitcase.kilograms(), "weight", middle, (top + bottom) / 2 - 1, 9, width - 22)
-  owner = fitted_text(short_name(suitcase), "owner", middle, bottom - 5, 6, width - 16)
-  badge: Html = if turn is some(number) {
+  owner = fitted_text(marking.tag, "owner", middle, bottom - 5, 6, width - 16)
+  badge: Html = if marking.badge is some(number) {
     digits = fitted_text("{number}", "turn", right - 4, top + 7, 6, 11)
     "<circle class='badge' cx='{right - 4}' cy='{top + 3}' r='7'/>{digits}"
   } else {
@@ -79,18 +76,13 @@ fn draw(suitcase: Suitcase, heft: Int, turn: Int?) -> Html {
 }
 
 // Sizes and colors go by rank, so that close weights still look different.
-pub fn draw_all(suitcases: [Suitcase]) -> List<Html> {
-  var totals = Map<Int, Int>()
-  for suitcase in suitcases { totals.increment(suitcase.weight.units) }
-  weights = totals.keys().sorted()
-
-  var drawings = List<Html>(), seen = Map<Int, Int>()
-  for suitcase in suitcases {
-    grams = suitcase.weight.units
-    seen.increment(grams)
-    rank = weights.partition_point(other => other < grams)
+pub fn draw_all(suitcases: [Suitcase], markings: [Marking]) -> List<Html> {
+  weights = Set.of(suitcases.map(suitcase => suitcase.weight.units)).keys().sorted()
+  var drawings = List<Html>()
+  for at, suitcase in suitcases {
+    rank = weights.partition_point(other => other < suitcase.weight.units)
     heft = if weights.size == 1 { 50 } else { rank * 100 / (weights.size - 1) }
-    drawings.push(draw(suitcase, heft, if totals.get(grams) == 1 { none } else { seen.get(grams) }))
+    drawings.push(draw(suitcase, markings[at], heft))
   }
 
   drawings

@@ -1,5 +1,8 @@
+import ./markings { mark_all }
+
 fn drawings(arguments: [Text]) -> List<Text> {
-  draw_all(luggage.from_arguments(arguments)).map(drawing => drawing.xml())
+  suitcases = luggage.from_arguments(arguments)
+  draw_all(suitcases, mark_all(suitcases)).map(drawing => drawing.xml())
 }
 
 test "a name in wide letters is squeezed onto its tag, and one in narrow letters isn't" {
