@@ -229,3 +229,22 @@ test "an interrupted run keeps what it hasn't replaced, and a second mends it" w
     expect pictures("race") == finished
   })
 }
+
+// Expects this refusal, and that the pictures of an earlier race are left as they were.
+fn expect_refused(arguments: Str, message: Str, input: Str = "") {
+  with_tool(() => {
+    expect run_command("-f class.csv").exit_code == 0
+    earlier = pictures("race")
+    expect run_command(arguments, input: input) == refusal(message)
+    expect pictures("race") == earlier
+  })
+}
+
+test "a list that's typed as one argument is refused" with scenarios {
+  (arguments, number) =
+    each(("Ana:12,Ben:7", 1), ("'Ana:12 Ben:7'", 1), ("Cy:3 'Ana:12 Ben:heavy'", 2))
+  expect_refused(
+    arguments,
+    "suitcase {number}: give one suitcase per argument, such as Ana:12 Ben:7",
+  )
+}
