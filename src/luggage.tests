@@ -16,6 +16,33 @@ test "a weight that isn't positive, or that would need rounding, is refused" {
   }
 }
 
+type Number = Int where 1 <= it <= 20
+
+// Expects that the argument is taken for a list, when it's given as this suitcase.
+fn expect_refused_as_list(argument: Str, number: Number) {
+  before: List<Text> = List.filled(number - 1, "Cy:3")
+  _ = from_arguments(before + [argument, "Di:4"]) catch invalid {
+    expect invalid.place == "suitcase {number}"
+    expect invalid.problem.message.starts_with("give one suitcase per argument")
+    return
+  }
+
+  panic("{argument} was accepted")
+}
+
+test "suitcases in one argument are refused, whatever is between them" (
+  weights: List<Number>,
+  separator: Text,
+  number: Number,
+) {
+  suitcases: List<Text> = weights.map(weight => "Ana:{weight}") + ["Ben:7", "Eve:1.5"]
+  expect_refused_as_list(suitcases.join(separator), number)
+}
+
+test "a second colon is reported ahead of any other fault" (parts: [Text; 3], number: Number) {
+  expect_refused_as_list(parts.join(":"), number)
+}
+
 test "a suitcase needs a name that can be shown" {
   expect from_arguments(["12"]) fails InvalidSuitcase { problem: :no_colon, .. }
   expect from_arguments([" :12"]) fails InvalidSuitcase { problem: :blank_owner, .. }
