@@ -1,9 +1,5 @@
 # Notes
 
-## Open questions
-- **May a name hold a colon?** Here it may. So `Ana:12,Ben:7`, with no space, is taken without a
-  warning for one suitcase of 7 kg that belongs to "Ana:12,Ben".
-
 ## Rules that must always hold
 1. Every suitcase is visible exactly once in each lane, at all times. From the start to the
    finish, none vanishes, jumps, leaves its lane or hides behind another.
@@ -15,6 +11,7 @@
    insertion and merge sort never reorder equal weights.
 7. A sentence in a picture never calls two suitcases the same thing, and I can find each by its tag
    and badge.
+8. A refused run leaves my pictures as they were.
 
 ## Other rules
 - A picture waits 3 beats before the start and 10 after the last finish. Unless `--once` is given,
@@ -28,6 +25,8 @@
 - A lane is accused only for what it did to this luggage, and "kept in order" says nothing of any
   other. With no equal weights, the report says "none".
 - A weight must be above 0. One with more than 3 decimals is refused, since rounding could make a tie.
+- An argument with more than one colon is refused as a list, whatever else is wrong with it. If
+  several suitcases are at fault, the first is reported.
 - A name can't be blank, be made only of invisible characters or hold control characters, but names
   may repeat.
 - A tag shows up to 11 letters, and its tooltip has the whole name. A wide letter, such as 山, counts as two.

@@ -28,15 +28,16 @@ Open the pictures in a web browser. For all five methods on ten suitcases, playe
 
 | Option | |
 |-|-|
-| `OWNER:WEIGHT...` | The suitcases, in their starting order. Weights are in kg, with up to 3 decimals. |
-| `-f`, `--file CSV` | Read rows of `owner,weight` instead, or `-` for standard input. |
+| `OWNER:WEIGHT...` | The suitcases, one per argument, in their starting order. An argument with a second colon is refused. Weights are in kg, with up to 3 decimals. |
+| `-f`, `--file CSV` | Read rows of `owner,weight` instead, or `-` for standard input. A name there may hold colons. |
 | `-m`, `--method NAME` | `insertion`, `selection`, `merge`, `heap` or `quick`. Repeat it for more lanes. The default is all five. |
 | `-o`, `--out FOLDER` | Where the pictures go. The default is `race`. Each run replaces `race.svg`, and replaces or removes each `METHOD-example.svg`. |
 | `--beat TIME` | How long each comparison or move takes. The default is `600ms`. |
 | `--once` | Stop at the finish instead of playing again. |
 | `--steps` | Also print every comparison and move. |
 
-It exits with 2 for bad options or luggage, and with 3 if it can't save or print.
+It exits with 2 for bad options or luggage, and leaves the folder alone. It exits with 3 if it can't
+save or print.
 
 A run that's interrupted, as by Ctrl-C or a full disk, keeps the old pictures that it hasn't yet
 replaced. The folder may then hold pictures of two runs, and running the command again mends it.

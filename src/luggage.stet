@@ -13,6 +13,7 @@ pub data InvalidSuitcase { place: Text, problem: Problem }
 
 pub table Problem   | message: Str {
   no_colon          | "write a suitcase as OWNER:WEIGHT, such as Ana:12.5"
+  several_colons    | "give one suitcase per argument, such as Ana:12 Ben:7"
   wrong_cell_count  | "expected an owner and a weight, such as Ana,12.5"
   blank_owner       | "the owner's name is blank"
   unprintable_owner | "the owner's name has a character that can't be printed"
@@ -42,13 +43,14 @@ fn parse_suitcase(owner: Str, weight: Str, place: Str) -> Suitcase {
   fail InvalidSuitcase { place, problem: :bad_weight }
 }
 
-// Reads arguments such as Ana:12.5. A name may have a colon of its own.
+// Reads arguments such as Ana:12.5. A second colon is taken for a list that was typed as one.
 pub fn from_arguments(arguments: [Text]) -> List<Suitcase> {
   var suitcases = List<Suitcase>()
   for index, argument in arguments {
     place = "suitcase {index + 1}"
-    (owner, some(weight)) = argument.cut_last(':')
+    (owner, some(weight)) = argument.cut(':')
       else fail InvalidSuitcase { place, problem: :no_colon }
+    if weight.has(':') { fail InvalidSuitcase { place, problem: :several_colons } }
     suitcases.push(parse_suitcase(owner, weight, place))
   }
 

@@ -1,6 +1,11 @@
 test "arguments give an owner and an exact weight" {
-  expect from_arguments(["Ana:12", " Dr. No: Jr : 7.250"])
-    == [Suitcase { owner: "Ana", weight: 12 }, Suitcase { owner: "Dr. No: Jr", weight: 7.25 }]
+  expect from_arguments(["Ana:12", " Dr. No Jr : 7.250"])
+    == [Suitcase { owner: "Ana", weight: 12 }, Suitcase { owner: "Dr. No Jr", weight: 7.25 }]
+}
+
+test "a name in a spreadsheet may hold colons" {
+  name = each("Dr. No: Jr", "A:B:C")
+  expect from_csv(" {name} , 7.250") == [Suitcase { owner: name, weight: 7.25 }]
 }
 
 test "a label has no needless zeros" {

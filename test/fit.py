@@ -1,6 +1,8 @@
 #!/usr/bin/env python3
 """Measures pictures in Chromium, and checks that they fit its window, and words their places."""
 import collections
+import csv
+import io
 import itertools
 import os
 import random
@@ -27,12 +29,15 @@ Box = collections.namedtuple("Box", "left top right bottom")
 
 
 def race(suitcases, methods=()):
-    options = [f"--method={method}" for method in methods]
-    subprocess.check_output([os.environ["PROGRAM"], *options, "--", *suitcases])
+    """Gives the owners and weights as CSV, where a name may hold a colon."""
+    rows = io.StringIO()
+    csv.writer(rows).writerows(suitcases)
+    command = [os.environ["PROGRAM"], "--file=-", *(f"--method={method}" for method in methods)]
+    subprocess.check_output(command, input=rows.getvalue().encode())
 
 
 def scrambled(count):
-    return [f"P{at}:{at * 7 % 13 + 1}" for at in range(count)]
+    return [(f"P{at}", at * 7 % 13 + 1) for at in range(count)]
 
 
 def boxes(tab, selector):
@@ -88,7 +93,7 @@ def is_inside(words, place):
 
 def check_tags(tab, names):
     """Each name is inside its tag, on the smallest of suitcases."""
-    race([*(f"{name}:1" for name in names), "Heavy:2"], ["insertion"])
+    race([*((name, 1) for name in names), ("Heavy", 2)], ["insertion"])
     tab.open("race/race.svg", *PROJECTOR)
     shown = zip([*names, "Heavy"], boxes(tab, ".owner"), boxes(tab, ".tag"), strict=True)
     spilled = [name for name, words, tag in shown if not is_inside(words, tag)]
@@ -97,7 +102,7 @@ def check_tags(tab, names):
 
 def check_captions(tab, name):
     """An example names its pair in a note, and in the verdict that's beside the belt."""
-    race([f"{name}:1"] * 2, ["heap"])
+    race([(name, 1)] * 2, ["heap"])
     tab.open("race/heap-example.svg", *PROJECTOR)
     (card,), (belt,), (verdict,) = (boxes(tab, each) for each in [".card", ".belt", ".detail"])
     assert is_inside(verdict, card._replace(left=belt.right)), (name, verdict, card)
