@@ -248,3 +248,32 @@ test "a list that's typed as one argument is refused" with scenarios {
     "suitcase {number}: give one suitcase per argument, such as Ana:12 Ben:7",
   )
 }
+
+test "a name of blank braille cells is refused, in an argument or a file" with scenarios {
+  (arguments, input, place) = each(
+    ("Ana:12 \u{2800}:7", "", "suitcase 2"),
+    ("-f -", "Ana,12\n\u{2800} \u{200b}\u{2800},7\n", "line 2"),
+  )
+  expect_refused(arguments, "{place}: the owner's name is blank", input)
+}
+
+test "a file's names may hold a colon, or a blank braille cell beside a letter" with scenarios {
+  with_tool(() => {
+    write_file("class.csv", "Dr. No: Jr,12\nA\u{2800}B,7\n")
+    expect run_command("-f class.csv -m insertion --steps") == CommandResult {
+      stdout: """
+        Comparisons  Moves  Insertion sort
+                  1      0  compare Dr. No: Jr (12 kg) with A\u{2800}B (7 kg)
+                  1      1  move A\u{2800}B (7 kg) to holding 2
+                  1      2  move Dr. No: Jr (12 kg) to belt 2
+                  1      3  move A\u{2800}B (7 kg) to belt 1
+
+        Place  Method          Comparisons  Moves  Equal weights
+        1st    Insertion sort            1      3  none
+
+        Saved race/race.svg
+
+        """,
+    }
+  })
+}
