@@ -1,4 +1,4 @@
-"""Drives a headless Chromium through a pair of pipes, for look.py and fit.py."""
+"""Drives a headless Chromium through a pair of pipes, for look.py, fit.py and blank.py."""
 import contextlib
 import json
 import os
