@@ -28,7 +28,7 @@
 - An argument with more than one colon is refused as a list, whatever else is wrong with it. If
   several suitcases are at fault, the first is reported.
 - A name can't be blank, be made only of invisible characters or hold control characters, but names
-  may repeat.
+  may repeat. The blank braille cell, U+2800, counts as invisible, and so do U+FFF9 to U+FFFC.
 - A tag shows up to 11 letters, and its tooltip has the whole name. A wide letter, such as 山, counts as two.
 - If different names would be cut to the same tag, each that's cut shows its first five letters, "…"
   and its last five instead. A suitcase has the same tag and badge in an example as in the race.

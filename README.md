@@ -100,6 +100,7 @@ than accuse a method without one.
   No other browser is tested.
 - That a picture fits the window or scrolls, as it should, and that names in many alphabets are no
   wider than their tags. test/fit.py measures those in Chromium, with the fonts that are installed.
+- That a name that can't be seen is refused. test/blank.py asks Chromium which characters draw nothing.
 - That names get the right tags, and that a sentence never calls two suitcases the same thing.
   src/picture.tests reads both back from the pictures, for names that are easily mixed up.
 - That each method is the textbook's, with the same counts of comparisons and moves, and the same

@@ -25,8 +25,16 @@ pub fn Suitcase.kilograms(self) -> Text { @weight.text().without_trailing_zeros(
 
 pub fn Suitcase.label(self) -> Text { "{@owner} ({@kilograms()} kg)" }
 
+const blank_braille_cell: Char = '\u{2800}'
+
+pub fn looks_like_space(letter: Char) -> Bool { letter.is_space() or letter == blank_braille_cell }
+
+// U+FFF9 to U+FFFC mark an annotation or an object. Chromium draws nothing for them, though Unicode
+// doesn't list them as ignorable.
 pub fn is_invisible(letter: Char) -> Bool {
-  letter.is_space() or unicode.is_default_ignorable(letter)
+  looks_like_space(letter)
+    or unicode.is_default_ignorable(letter)
+    or letter is '\u{fff9}'..='\u{fffc}'
 }
 
 fn parse_suitcase(owner: Str, weight: Str, place: Str) -> Suitcase {

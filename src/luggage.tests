@@ -55,7 +55,8 @@ test "a suitcase needs a name that can be shown" {
 }
 
 test "a name is blank if none of its characters can be seen" {
-  name = each("\u{200b}", "\u{feff}", "\u{3164}", "\u{200b} \u{2060}")
+  name =
+    each("\u{200b}", "\u{feff}", "\u{3164}", "\u{200b} \u{2060}", "\u{2800}", "\u{fff9}\u{fffc}")
   expect from_arguments(["{name}:12"]) fails InvalidSuitcase { problem: :blank_owner, .. }
   expect from_arguments(["A{name}B:12"])[0].owner == "A{name}B"
 }

@@ -1,6 +1,6 @@
 // The tags and badges that tell suitcases apart, and what a sentence in a picture calls them.
 import unicode
-import ./luggage { Suitcase, is_invisible }
+import ./luggage { Suitcase, is_invisible, looks_like_space }
 
 const tag_columns = 11
 const letters_at_each_end = 5
@@ -13,7 +13,11 @@ pub data Marking { tag: Text, badge: Int? }
 fn reading(text: Str) -> Text {
   var seen = ""
   for letter in text.chars {
-    if letter.is_space() or not is_invisible(letter) { seen.push_char(letter) }
+    if looks_like_space(letter) {
+      seen.push(' ')
+    } else if not is_invisible(letter) {
+      seen.push_char(letter)
+    }
   }
 
   unicode.words(unicode.nfkc(seen)).join(" ")

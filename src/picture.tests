@@ -10,6 +10,7 @@ table Owner         | typed: Str {
   jo_ann            | "Jo Ann"
   jo_ann_far_apart  | "Jo  Ann"
   jo_ann_unbroken   | "Jo\u{a0}Ann"
+  jo_ann_braille    | "Jo\u{2800}Ann"
   joann             | "JoAnn"
   passenger_1       | "Passenger 1"
   passenger_10      | "Passenger 10"
@@ -25,7 +26,8 @@ table Owner         | typed: Str {
 
 // Undoes the differences between those names that a reader can't see.
 fn seen(text: Str) -> Text {
-  text.replace("\u{200b}", "").replace("  ", " ").replace("\u{a0}", " ").replace("e\u{308}", "ë")
+  spaced = text.replace("  ", " ").replace("\u{a0}", " ").replace("\u{2800}", " ")
+  spaced.replace("\u{200b}", "").replace("e\u{308}", "ë")
 }
 
 fn letters(name: Str, start: Size, end: Size) -> Text {
