@@ -68,7 +68,7 @@ many accents stacked on it may spill above or below its tag.
 
 The methods make a *recording* of their steps. That's set out as a *timeline*, which says which cell
 of a grid each suitcase is in, and when. The timeline is then written as SVG. The proofs stop at the
-timeline, so all that's on the screen or in the report is only tested.
+timeline and the badge numbers, so all that's on the screen or in the report is only tested.
 
 **Proved,** for any luggage that fits in memory:
 - Each method finishes, with all the suitcases on the belt from lightest to heaviest. It never
@@ -85,6 +85,8 @@ timeline, so all that's on the screen or in the report is only tested.
   comparison has one light, on its two suitcases and within its own beat.
 - A lane is accused if, and only if, two equal weights traded order in it. Its example is a run of the
   same method on some of the same suitcases, in their original order, in which that pair trades too.
+- Suitcases of the same weight each get a badge number, and one that arrived later gets a higher one.
+  That the tags and sentences show those numbers is only tested.
 
 **Checked on every run:** that the search for an example finds one. The command would crash rather
 than accuse a method without one.

@@ -46,12 +46,45 @@ fn tags(suitcases: [Suitcase]) -> List<Text> {
   })
 }
 
+spec fn count_weighing(suitcases: [Suitcase], grams: Int) -> Int {
+  suitcases.count(suitcase => suitcase.weight.units == grams)
+}
+
+// A count that goes on past a suitcase takes that one in.
+proof fn count_rises(suitcases: [Suitcase], first: Int, second: Int, grams: Int) {
+  claim if 0 <= first < second <= suitcases.size and suitcases[first].weight.units == grams {
+    count_weighing(suitcases[..first], grams) < count_weighing(suitcases[..second], grams)
+  }
+
+  if 0 <= first < second - 1 { count_rises(suitcases, first, second - 1, grams) }
+}
+
 fn badges(suitcases: [Suitcase]) -> List<Int?> {
+  claim result.size == suitcases.size
+  claim every at, suitcase in suitcases {
+    if count_weighing(suitcases, suitcase.weight.units) == 1 {
+      result[at] is none
+    } else {
+      result[at] is some(number)
+        and number == count_weighing(suitcases[..at], suitcase.weight.units) + 1
+    }
+  }
+
   var totals = Map<Int, Int>()
-  for suitcase in suitcases { totals.increment(suitcase.weight.units) }
+  for at, suitcase in suitcases {
+    invariant every grams: Int {
+      (totals.get(grams) else 0) == count_weighing(suitcases[..at], grams)
+    }
+
+    totals.increment(suitcase.weight.units)
+  }
 
   var numbers = List<Int?>(), seen = Map<Int, Int>()
-  for suitcase in suitcases {
+  for at, suitcase in suitcases {
+    invariant every other: Int {
+      (seen.get(other) else 0) == count_weighing(suitcases[..at], other)
+    }
+
     grams = suitcase.weight.units
     seen.increment(grams)
     numbers.push(if totals.get(grams) == 1 { none } else { seen.get(grams) })
@@ -62,6 +95,29 @@ fn badges(suitcases: [Suitcase]) -> List<Int?> {
 
 // Each marking depends on the rest of the luggage, so pass all of it.
 pub fn mark_all(suitcases: [Suitcase]) -> List<Marking> {
+  // Two suitcases of the same weight both have badges, and the later one's is higher.
+  claim result.size == suitcases.size
+  claim every second in 0..suitcases.size {
+    every first in 0..second {
+      if suitcases[first].weight == suitcases[second].weight {
+        result[first].badge is some(earlier)
+          and result[second].badge is some(later)
+          and earlier < later
+      }
+    }
+  }
+
+  prove every second in 0..suitcases.size {
+    every first in 0..second {
+      if suitcases[first].weight == suitcases[second].weight {
+        count_weighing(suitcases[..first], suitcases[first].weight.units)
+          < count_weighing(suitcases[..second], suitcases[second].weight.units)
+      }
+    }
+  } by {
+    count_rises(suitcases, first, second, suitcases[first].weight.units)
+  }
+
   (all_tags, all_badges) = (tags(suitcases), badges(suitcases))
   List.filled_by(suitcases.size, at => Marking { tag: all_tags[at], badge: all_badges[at] })
 }
