@@ -87,6 +87,7 @@ timeline and the badge numbers, so all that's on the screen or in the report is 
   same method on some of the same suitcases, in their original order, in which that pair trades too.
 - Suitcases of the same weight each get a badge number, and one that arrived later gets a higher one.
   That the tags and sentences show those numbers is only tested.
+- A run whose luggage is refused writes and removes no file. Which luggage is refused is only tested.
 
 **Checked on every run:** that the search for an example finds one. The command would crash rather
 than accuse a method without one.

@@ -96,6 +96,10 @@ fn save_pictures(race: Race, folder: Path, pace: Pace) -> List<Path> {
 }
 
 fn run(options: Options) {
+  // A refused run leaves the pictures as they were.
+  claim if fails Failure { exit_code: 2, .. } { save_pictures never called }
+  claim never uses files except [files.read, save_pictures]
+
   race = Race.new(read_luggage(options), entrants(options))
   folder: Path = if options.out is some(out) { out.path() } else { "race" }
   pace = Pace { beat: options.beat, repeats: not options.once }
