@@ -1,5 +1,14 @@
 # Notes
 
+## Open questions
+- **Should a sentence give badges when a third suitcase has the same tag?** Here it gives them only if
+  the pair's own tags read alike. So `Ana:5 Ana:5 Bo:5 Cy:1 -m selection` says "Bo passed Ana", and
+  only the pink light says which Ana.
+- **Should a short name in wide letters be shown whole when it clashes?** Here it gets five letters
+  from each end like any other, so 山田太郎一郎 becomes 山田太郎一…田太郎一郎, tightly squeezed.
+- **Do different letters that look the same read alike?** Here they don't, so Latin "TOM" can pass
+  Cyrillic "ТОМ", and "Al" can pass "AI", with no badge numbers in the sentence.
+
 ## Rules that must always hold
 1. Every suitcase is visible exactly once in each lane, at all times. From the start to the
    finish, none vanishes, jumps, leaves its lane or hides behind another.
@@ -29,7 +38,8 @@
   several suitcases are at fault, the first is reported.
 - A name can't be blank, be made only of invisible characters or hold control characters, but names
   may repeat. The blank braille cell, U+2800, counts as invisible, and so do U+FFF9 to U+FFFC.
-- A tag shows up to 11 letters, and its tooltip has the whole name. A wide letter, such as 山, counts as two.
+- A tag shows up to 11 letters, and its tooltip has the whole name. A wide letter, such as 山,
+  counts as two.
 - If different names would be cut to the same tag, each that's cut shows its first five letters, "…"
   and its last five instead. A suitcase has the same tag and badge in an example as in the race.
 - The verdict and an example's opening sentence call two suitcases by their tags, and add both badge
