@@ -1,13 +1,8 @@
 # Notes
 
 ## Open questions
-- **Should a sentence give badges when a third suitcase has the same tag?** Here it gives them only if
-  the pair's own tags read alike. So `Ana:5 Ana:5 Bo:5 Cy:1 -m selection` says "Bo passed Ana", and
-  only the pink light says which Ana.
-- **Should a short name in wide letters be shown whole when it clashes?** Here it gets five letters
-  from each end like any other, so 山田太郎一郎 becomes 山田太郎一…田太郎一郎, tightly squeezed.
-- **Do different letters that look the same read alike?** Here they don't, so Latin "TOM" can pass
-  Cyrillic "ТОМ", and "Al" can pass "AI", with no badge numbers in the sentence.
+- **Is a bad seed refused when nothing is shuffled?** Here it is, so `--order sorted --seed 0` exits
+  with 2. Only a seed from 1 to 2147483646 is ignored.
 
 ## Rules that must always hold
 1. Every suitcase is visible exactly once in each lane, at all times. From the start to the
@@ -21,6 +16,9 @@
 7. A sentence in a picture never calls two suitcases the same thing, and I can find each by its tag
    and badge.
 8. A refused run leaves my pictures as they were.
+9. Every count in the growth table, file and chart is what the race of that luggage would show.
+10. Rearranging never loses, repeats or alters a suitcase. The report and pictures are exactly those
+    of giving the luggage in its new order.
 
 ## Other rules
 - A picture waits 3 beats before the start and 10 after the last finish. Unless `--once` is given,
@@ -41,9 +39,10 @@
 - A tag shows up to 11 letters, and its tooltip has the whole name. A wide letter, such as 山,
   counts as two.
 - If different names would be cut to the same tag, each that's cut shows its first five letters, "…"
-  and its last five instead. A suitcase has the same tag and badge in an example as in the race.
+  and its last five instead, or is shown whole if it has ten letters or fewer. A suitcase has the
+  same tag and badge in an example as in the race.
 - The verdict and an example's opening sentence call two suitcases by their tags, and add both badge
-  numbers if the tags read alike.
+  numbers if either tag reads like that of another suitcase of that weight in the whole luggage.
 - Names or tags count as the same if they differ only in invisible characters, in the kind or number
   of spaces between words, or in how a letter was typed (é as one character or two, ﬁ or fi).
 - A name is squeezed to the width of its tag if need be. One with accents, symbols or another
@@ -52,3 +51,12 @@
 - Runs that save to the same folder at once take turns, so one may wait for the other.
 - Each picture is replaced whole, and an interrupted run keeps the old ones that it hasn't yet replaced.
 - A race of up to 24 suitcases fits itself to the window. A longer one keeps its size, and scrolls.
+- Luggage is checked before it's rearranged, so an error numbers suitcases as they were given.
+- A shuffle starts with x as the seed. For each position i, from the last down to 2, it sets x to
+  48271x mod 2147483647, and swaps positions i and (x mod i) + 1. Each row of `--growth` starts afresh.
+- The growth table's columns, and the methods under "Least work", come in the order of the lanes.
+- `--growth` leaves the race and its examples alone, and a race leaves growth.svg and growth.csv alone.
+  Those two are saved as pictures are.
+- The growth chart is still, and always fits itself to the window. Its axes are linear and start at
+  zero, and its panels share one scale. Labels never overlap or get cut off, and lines that coincide
+  can each be seen.
