@@ -52,8 +52,10 @@ being sorted. Purple badges number equal weights in the order that they arrived,
 a pair that traded order lights up pink. A swap counts as two moves, and the least work wins.
 
 A long name is cut short on its tag, and its tooltip has all of it. Names that would be cut to the
-same tag show both ends instead, as in "Passe…er 11 passed Passe…er 10". If a pair's tags still read
-alike, the sentences about it give their badge numbers, as in "Ana (2) passed Ana (1)". A letter with
+same tag show both ends instead, as in "Passe…er 11 passed Passe…er 10". If either of a pair's tags
+still reads like that of another suitcase of their weight, the sentences about the pair give both badge
+numbers, as in "Bo (3) passed Ana (1)". Different letters that only look the same count as different,
+so Latin "TOM" can pass Cyrillic "ТОМ", and "Al" can pass "AI", with no badge numbers. A letter with
 many accents stacked on it may spill above or below its tag.
 
 | Method | The version that races | Holding area |

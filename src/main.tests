@@ -146,6 +146,15 @@ test "sentences give the badges of two suitcases with one owner" with scenarios 
   })
 }
 
+test "sentences give both badges if one of the pair has a twin outside it" with scenarios {
+  with_tool(() => {
+    expect run_command("Ana:5 Ana:5 Bo:5 Cy:1 -m selection").exit_code == 0
+    example = saved("race/selection-example.svg")
+    for svg in [saved("race/race.svg"), example] { expect svg.contains(">Bo (3) passed Ana (1)<") }
+    expect example.count(">Ana<") == 1 and example.contains("and Ana (1) arrives before Bo (3).<")
+  })
+}
+
 test "an owner's name can't add markup" with scenarios {
   with_tool(() => {
     expect run_command("'<script>&:3' -m heap").exit_code == 0

@@ -5,8 +5,11 @@ import ./luggage { Suitcase, is_invisible, looks_like_space }
 const tag_columns = 11
 const letters_at_each_end = 5
 
-// `badge` is the suitcase's place among those of the same weight, if there are any.
-pub data Marking { tag: Text, badge: Int? }
+pub data Marking {
+  tag: Text,
+  badge: Int?,     // the suitcase's place among those of the same weight, if there are any
+  has_twin: Bool,  // whether one of those has a tag that reads alike
+}
 
 // Two texts read alike if this is the same for both. A reader can't see how an accent was typed,
 // a character that draws nothing, or how many spaces a browser has run together.
@@ -44,6 +47,14 @@ fn tags(suitcases: [Suitcase]) -> List<Text> {
     names = names_by_tag.get(reading(tag)) else panic("every tag was listed")
     if tag != suitcase.owner and names.size > 1 { both_ends(suitcase.owner) } else { tag }
   })
+}
+
+// For each suitcase, whether another has the same weight and a tag that reads alike.
+fn twins(suitcases: [Suitcase], all_tags: [Text]) -> List<Bool> {
+  looks = List.filled_by(suitcases.size, at => (suitcases[at].weight.units, reading(all_tags[at])))
+  var totals = Map<(Int, Text), Int>()
+  for look in looks { totals.increment(look) }
+  looks.map(look => totals.get(look) != 1)
 }
 
 spec fn count_weighing(suitcases: [Suitcase], grams: Int) -> Int {
@@ -119,12 +130,17 @@ pub fn mark_all(suitcases: [Suitcase]) -> List<Marking> {
   }
 
   (all_tags, all_badges) = (tags(suitcases), badges(suitcases))
-  List.filled_by(suitcases.size, at => Marking { tag: all_tags[at], badge: all_badges[at] })
+  all_twins = twins(suitcases, all_tags)
+  List.filled_by(suitcases.size, at => Marking {
+    tag: all_tags[at],
+    badge: all_badges[at],
+    has_twin: all_twins[at],
+  })
 }
 
 // What a sentence calls this suitcase, when it also names another of the same weight.
 pub fn Marking.name_beside(self, other: Marking) -> Text {
-  if reading(@tag) != reading(other.tag) { return @tag }
+  if not @has_twin and not other.has_twin { return @tag }
   badge = @badge else panic("suitcases of the same weight have badges")
   "{@tag} ({badge})"
 }

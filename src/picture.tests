@@ -53,18 +53,22 @@ fn words(svg: Str, class: Str) -> Text? {
   seen((try element.cut('>').1).cut('<').0)
 }
 
-data Drawn { tag: Text, badge: Text? }
+data Drawn { tag: Text, weight: Text?, badge: Text? }
 
 fn drawn_suitcases(svg: Str) -> List<Drawn> {
   groups = svg.split_text(`<g class="suitcase"`).list()[1..]
   groups.map(group => Drawn {
     tag: words(group, "owner") else panic("every suitcase has a tag"),
+    weight: words(group, "weight"),
     badge: words(group, "turn"),
   })
 }
 
-fn called(suitcase: Drawn, beside: Drawn) -> Text {
-  if suitcase.tag != beside.tag { return suitcase.tag }
+fn called(suitcase: Drawn, beside: Drawn, all: [Drawn]) -> Text {
+  is_in_doubt = [suitcase, beside].any(
+    named => all.count(other => other.tag == named.tag and other.weight == named.weight) > 1
+  )
+  if not is_in_doubt { return suitcase.tag }
   "{suitcase.tag} ({suitcase.badge else panic("equal weights have badges")})"
 }
 
@@ -82,8 +86,8 @@ fn expect_told_apart(owned: [(Owner, Int)], method: Method) {
   expect drawn_suitcases(example_svg) == example.kept.map(suitcase => drawn[suitcase])
 
   pair = example.lane_pair()
-  first = called(drawn[pair.first], drawn[pair.second])
-  second = called(drawn[pair.second], drawn[pair.first])
+  first = called(drawn[pair.first], drawn[pair.second], drawn)
+  second = called(drawn[pair.second], drawn[pair.first], drawn)
   expect words(race_svg, "detail") == "{second} passed {first}"
   expect words(example_svg, "detail") == "{second} passed {first}"
   expect words(example_svg, "note")
@@ -97,6 +101,11 @@ test "any two owners are told apart" {
 
 test "a tag keeps its ends in an example without the name that it clashed with" {
   expect_told_apart([(:passenger_10, 5), (:ana, 5), (:passenger_11, 9)], :heap)
+}
+
+test "a third suitcase brings badges only if it reads like one of the pair, at their weight" {
+  third = (each(Owner.ana_with_break, Owner.jo_ann_far_apart, Owner.joann), each(5, 9))
+  expect_told_apart([(:ana, 5), (:jo_ann, 5), third, (:bronte, 1)], each(Method.all))
 }
 
 type Heft = Int where 1 <= it <= 3
