@@ -52,11 +52,13 @@ being sorted. Purple badges number equal weights in the order that they arrived,
 a pair that traded order lights up pink. A swap counts as two moves, and the least work wins.
 
 A long name is cut short on its tag, and its tooltip has all of it. Names that would be cut to the
-same tag show both ends instead, as in "Passe…er 11 passed Passe…er 10". If either of a pair's tags
-still reads like that of another suitcase of their weight, the sentences about the pair give both badge
-numbers, as in "Bo (3) passed Ana (1)". Different letters that only look the same count as different,
-so Latin "TOM" can pass Cyrillic "ТОМ", and "Al" can pass "AI", with no badge numbers. A letter with
-many accents stacked on it may spill above or below its tag.
+same tag show both ends instead, as in "Passe…er 11 passed Passe…er 10", or are shown whole if they
+have ten letters or fewer. A letter with many accents stacked on it may spill above or below its tag.
+
+If either of a pair's tags still reads like that of another suitcase of their weight, the sentences
+about the pair give both badge numbers, as in "Bo (3) passed Ana (1)". Different letters that only look
+the same count as different, so Latin "TOM" can pass Cyrillic "ТОМ", and "Al" can pass "AI", with no
+badge numbers.
 
 | Method | The version that races | Holding area |
 |-|-|-|

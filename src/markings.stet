@@ -30,6 +30,7 @@ fn cut_short(name: Str) -> Text { unicode.truncate(name, tag_columns) }
 
 fn both_ends(name: Str) -> Text {
   letters = unicode.graphemes(name).list()
+  if letters.size <= 2 * letters_at_each_end { return name }
   start = letters.first_items(letters_at_each_end).join("")
   end = letters.last_items(letters_at_each_end).join("")
   "{start}…{end}"

@@ -11,6 +11,8 @@ test tags_of {
   // A letter keeps its marks, and a flag stays whole.
   ["Passenger Zoe\u{308}", "Passenger 🇬🇧"]              => ["Passe…r Zoe\u{308}", "Passe…ger 🇬🇧"]
 
-  // Wide letters are cut sooner, so a name's two ends may overlap.
-  ["山田太郎一郎", "山田太郎一子"]                      => ["山田太郎一…田太郎一郎", "山田太郎一…田太郎一子"]
+  // Wide letters are cut sooner, so a name that clashes may be short enough to show whole.
+  ["山田太郎一郎", "山田太郎一子"]                      => ["山田太郎一郎", "山田太郎一子"]
+  ["一二三四五六七八九十", "一二三四五六七八九十百"]    => ["一二三四五六七八九十", "一二三四五…七八九十百"]
+  ["山田太郎一郎", "Ana"]                               => ["山田太郎一…", "Ana"]
 }
