@@ -5,6 +5,7 @@ import io
 import system
 import ./luggage { Suitcase }
 import ./methods { Method }
+import ./ordering { Order, Seed }
 import ./picture { Pace }
 import ./race { Race }
 import ./report
@@ -13,6 +14,8 @@ import ./report
 data Options {
   suitcases: List<Text>,  // the suitcases in their starting order, such as Ana:12 Ben:7.5
   file: cli.FileOrDash?,  // read them from rows of owner,weight instead
+  order: Order?,          // rearrange them before the race
+  seed: Seed = 1,         // which shuffle to use
   methods: List<Method>,  // race this method (all five, if none is named)
   steps: Bool,            // print every comparison and move
   out: cli.File?,         // the folder for the pictures (default: race)
@@ -24,7 +27,7 @@ data Options {
 
 Options is cli.Cli {
   suitcases as "SUITCASE", file as "-f --file CSV", methods as "-m --method"
-  out as "-o --out FOLDER"
+  order as "--order ORDER", seed as "--seed S", out as "-o --out FOLDER"
 }
 
 type Beat = Duration where it >= 1ms, "must be at least 1ms"
@@ -57,7 +60,7 @@ fn read_luggage(options: Options) -> List<Suitcase> {
   }
 
   if suitcases.is_empty() { fail bad_input("the file has no suitcases") }
-  suitcases
+  if options.order is some(order) { order.arrange(suitcases, options.seed) } else { suitcases }
 }
 
 // A method that's named twice gets one lane.

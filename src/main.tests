@@ -286,3 +286,88 @@ test "a file's names may hold a colon, or a blank braille cell beside a letter" 
     }
   })
 }
+
+test "--order gives the suitcases a new order of arrival" with scenarios {
+  with_tool(() => {
+    command = "Ana:5 Bo:9 Cy:5 Di:2 --order reversed -m insertion -m selection -m heap"
+    expect run_command(command) == CommandResult {
+      stdout: """
+        Place  Method          Comparisons  Moves  Equal weights
+        3rd    Insertion sort            6     11  kept in order
+        1st    Selection sort            6      2  kept in order
+        2nd    Heap sort                 6      8  reordered
+
+        Heap sort put #3 Cy (5 kg) ahead of #2 Ana (5 kg). It does so with just these 2:
+          before  #2 Ana (5 kg), #3 Cy (5 kg)
+          after   #3 Cy (5 kg), #2 Ana (5 kg)
+
+        Saved race/race.svg
+        Saved race/heap-example.svg
+
+        """,
+    }
+  })
+}
+
+test "a file can be shuffled, even by the largest seed" with scenarios {
+  with_tool(() => {
+    write_file("class.csv", "Ana,12\nBen,7.5\nCy,12\nDi,20\nEve,3\n")
+    command = "-f class.csv --order shuffled --seed 2147483646 -m merge -m heap"
+    expect run_command(command) == CommandResult {
+      stdout: """
+        Place  Method      Comparisons  Moves  Equal weights
+        2nd    Merge sort            8     24  kept in order
+        1st    Heap sort            10     16  kept in order
+
+        Saved race/race.svg
+
+        """,
+    }
+  })
+}
+
+// Expects both commands to print the same report, and to save the same pictures.
+fn expect_same_race(one: Str, other: Str) {
+  with_tool(() => {
+    expected = run_command("{one} --steps")
+    expected_pictures = pictures("race")
+    expect expected.exit_code == 0 and run_command("Zed:1").exit_code == 0
+    expect run_command("{other} --steps") == expected
+    expect pictures("race") == expected_pictures
+  })
+}
+
+test "rearranged luggage races just as if it had been given in its new order" with scenarios {
+  (options, new_order) = each(
+    ("--seed 7", "Ana:5 Bo:9 Cy:5 Di:2"),
+    ("--order sorted --seed 7", "Di:2 Ana:5 Cy:5 Bo:9"),
+    ("--order reversed", "Bo:9 Ana:5 Cy:5 Di:2"),
+    ("--order shuffled --seed 7", "Di:2 Cy:5 Ana:5 Bo:9"),
+  )
+  expect_same_race("Ana:5 Bo:9 Cy:5 Di:2 {options}", new_order)
+}
+
+test "an error numbers suitcases as they were given" with scenarios {
+  arguments = "Ana:9 ' :1' Cy:5 --order {each("shuffled", "sorted", "reversed")}"
+  expect_refused(arguments, "suitcase 2: the owner's name is blank")
+}
+
+// Expects a refusal that names this option, and that an earlier race is left as it was.
+fn expect_option_refused(arguments: Str, option: Str) {
+  with_tool(() => {
+    expect run_command("-f class.csv -m heap").exit_code == 0
+    earlier = pictures("race")
+    refused = run_command(arguments)
+    expect refused.exit_code == 2 and refused.stdout == "" and refused.stderr.contains(option)
+    expect pictures("race") == earlier
+  })
+}
+
+test "a bad seed is refused, whether or not anything is shuffled" with scenarios {
+  seed = each("0", "-1", "2147483647", "1.5", "lucky", "99999999999999999999")
+  expect_option_refused("Ana:1 --seed={seed} {each("", "--order shuffled")}", "--seed")
+}
+
+test "a bad order is refused" with scenarios {
+  expect_option_refused("Ana:1 --order {each("backward", "''", "")}", "--order")
+}
