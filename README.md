@@ -30,6 +30,7 @@ Open the pictures in a web browser. For all five methods on ten suitcases, playe
 |-|-|
 | `OWNER:WEIGHT...` | The suitcases, one per argument, in their starting order. An argument with a second colon is refused. Weights are in kg, with up to 3 decimals. |
 | `-f`, `--file CSV` | Read rows of `owner,weight` instead, or `-` for standard input. A name there may hold colons. |
+| `--make N` | Race N suitcases instead, from "Bag 1" of 1 kg to "Bag N" of N kg. N is from 1 to 1024. They're shuffled, unless `--order` says otherwise. |
 | `--order ORDER` | Rearrange the luggage before the race: `shuffled`, `sorted` (lightest first) or `reversed` (heaviest first). The last two keep equal weights in the order given. Badges, # numbers, verdicts and examples go by the new order. |
 | `--seed S` | Picks the shuffle, so that a lesson can be repeated. It's from 1 to 2147483646, and the default is 1. |
 | `-m`, `--method NAME` | `insertion`, `selection`, `merge`, `heap` or `quick`. Repeat it for more lanes. The default is all five. |

@@ -65,6 +65,13 @@ pub fn from_arguments(arguments: [Text]) -> List<Suitcase> {
   suitcases
 }
 
+pub type BagCount = Int where 1 <= it <= 1024, "must be from 1 to 1024"
+
+// Returns "Bag 1" of 1 kg, "Bag 2" of 2 kg, and so on.
+pub fn bags(count: BagCount) -> List<Suitcase> {
+  List.filled_by(count, at => Suitcase { owner: "Bag {at + 1}", weight: Kilograms(at + 1) })
+}
+
 fn is_heading(row: [Text]) -> Bool {
   row is [owner, weight]
     and owner.trim().equals_no_case_ascii("owner")

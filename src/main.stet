@@ -3,7 +3,7 @@ import cli
 import csv
 import io
 import system
-import ./luggage { Suitcase }
+import ./luggage { BagCount, Suitcase }
 import ./methods { Method }
 import ./ordering { Order, Seed }
 import ./picture { Pace }
@@ -14,6 +14,7 @@ import ./report
 data Options {
   suitcases: List<Text>,  // the suitcases in their starting order, such as Ana:12 Ben:7.5
   file: cli.FileOrDash?,  // read them from rows of owner,weight instead
+  make: BagCount?,        // race N bags of 1 to N kg instead, shuffled unless --order is given
   order: Order?,          // rearrange them before the race
   seed: Seed = 1,         // which shuffle to use
   methods: List<Method>,  // race this method (all five, if none is named)
@@ -22,12 +23,12 @@ data Options {
   beat: Beat = 600ms,     // how long each comparison or move takes
   once: Bool,             // stop at the finish instead of playing again
 }
-  where suitcases.is_empty() != (file is none),
-    "give either suitcases, such as Ana:12 Ben:7.5, or a --file of them"
+  where [not suitcases.is_empty(), file is not none, make is not none].count(given => given) == 1,
+    "give either suitcases, such as Ana:12 Ben:7.5, a --file of them or --make, and only one"
 
 Options is cli.Cli {
   suitcases as "SUITCASE", file as "-f --file CSV", methods as "-m --method"
-  order as "--order ORDER", seed as "--seed S", out as "-o --out FOLDER"
+  make as "--make N", order as "--order ORDER", seed as "--seed S", out as "-o --out FOLDER"
 }
 
 type Beat = Duration where it >= 1ms, "must be at least 1ms"
@@ -44,6 +45,10 @@ fn read_csv(path: Path?) -> List<Suitcase> {
 }
 
 fn read_luggage(options: Options) -> List<Suitcase> {
+  if options.make is some(count) {
+    return (options.order else :shuffled).arrange(luggage.bags(count), options.seed)
+  }
+
   suitcases = {
     if options.file is some(file) {
       read_csv(file.path())

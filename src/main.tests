@@ -371,3 +371,61 @@ test "a bad seed is refused, whether or not anything is shuffled" with scenarios
 test "a bad order is refused" with scenarios {
   expect_option_refused("Ana:1 --order {each("backward", "''", "")}", "--order")
 }
+
+test "--make races shuffled bags" with scenarios {
+  with_tool(() => {
+    expect run_command("--make 10") == CommandResult {
+      stdout: """
+        Place  Method          Comparisons  Moves  Equal weights
+        3rd    Insertion sort           28     33  none
+        2nd    Selection sort           45     14  none
+        4th    Merge sort               23     68  none
+        5th    Heap sort                40     58  none
+        1st    Quick sort               25     14  none
+
+        Saved race/race.svg
+
+        """,
+    }
+
+    expect run_command("--make 4 --seed 7 -m selection --steps") == CommandResult {
+      stdout: """
+        Comparisons  Moves  Selection sort
+                  1      0  compare Bag 4 (4 kg) with Bag 3 (3 kg)
+                  2      0  compare Bag 3 (3 kg) with Bag 1 (1 kg)
+                  3      0  compare Bag 1 (1 kg) with Bag 2 (2 kg)
+                  3      2  swap Bag 4 (4 kg) with Bag 1 (1 kg)
+                  4      2  compare Bag 3 (3 kg) with Bag 4 (4 kg)
+                  5      2  compare Bag 3 (3 kg) with Bag 2 (2 kg)
+                  5      4  swap Bag 3 (3 kg) with Bag 2 (2 kg)
+                  6      4  compare Bag 4 (4 kg) with Bag 3 (3 kg)
+                  6      6  swap Bag 4 (4 kg) with Bag 3 (3 kg)
+
+        Place  Method          Comparisons  Moves  Equal weights
+        1st    Selection sort            6      6  none
+
+        Saved race/race.svg
+
+        """,
+    }
+  })
+}
+
+test "made bags race just as if they had been typed" with scenarios {
+  (made, typed) = each(
+    ("--make 1", "'Bag 1:1'"),
+    ("--make 3 --order sorted --seed 9", "'Bag 1:1' 'Bag 2:2' 'Bag 3:3'"),
+    ("--make 3 --order reversed", "'Bag 3:3' 'Bag 2:2' 'Bag 1:1'"),
+    ("--make 4 --order shuffled --seed 7", "'Bag 4:4' 'Bag 3:3' 'Bag 1:1' 'Bag 2:2'"),
+  )
+  expect_same_race(made, typed)
+}
+
+test "a bad number of bags is refused" with scenarios {
+  count = each("0", "1025", "-3", "2.5", "many", "", "99999999999999999999")
+  expect_option_refused("--make {count}", "--make")
+}
+
+test "--make is refused beside other luggage" with scenarios {
+  expect_option_refused("--make 4 {each("Ana:12", "-f class.csv")}", "--make")
+}
