@@ -31,6 +31,7 @@ Open the pictures in a web browser. For all five methods on ten suitcases, playe
 | `OWNER:WEIGHT...` | The suitcases, one per argument, in their starting order. An argument with a second colon is refused. Weights are in kg, with up to 3 decimals. |
 | `-f`, `--file CSV` | Read rows of `owner,weight` instead, or `-` for standard input. A name there may hold colons. |
 | `--make N` | Race N suitcases instead, from "Bag 1" of 1 kg to "Bag N" of N kg. N is from 1 to 1024. They're shuffled, unless `--order` says otherwise. |
+| `--growth N` | Count the work for up to N suitcases, and draw no race. See below. |
 | `--order ORDER` | Rearrange the luggage before the race: `shuffled`, `sorted` (lightest first) or `reversed` (heaviest first). The last two keep equal weights in the order given. Badges, # numbers, verdicts and examples go by the new order. |
 | `--seed S` | Picks the shuffle, so that a lesson can be repeated. It's from 1 to 2147483646, and the default is 1. |
 | `-m`, `--method NAME` | `insertion`, `selection`, `merge`, `heap` or `quick`. Repeat it for more lanes. The default is all five. |
@@ -70,6 +71,27 @@ badge numbers.
 | Merge | Top down. Both halves go to the holding area, and a tie goes to the left one | A bay for each suitcase |
 | Heap | Builds a max-heap from the bottom up, and sifts down by swaps | None |
 | Quick | Lomuto's partition around the last suitcase, with ties going to its left | None |
+
+## How the work grows
+
+    out/suitcases --growth 32 --order reversed -m selection -m merge -m quick
+
+prints
+
+    Work is comparisons plus moves.
+    Order     Suitcases  Selection  Merge  Quick  Least work
+    reversed          4         10     20     10  selection, quick
+    reversed          8         36     60     36  selection, quick
+    reversed         16        136    160    136  selection, quick
+    reversed         32        528    400    528  merge
+
+    Saved race/growth.csv
+
+The sizes are those of 4, 8, 16… that are below N, and then N, which is from 1 to 1024. Each row is what
+`--make` would count with that size, order and seed. Without `--order`, it covers all three orders. It
+can't be given with suitcases, `--file`, `--make`, `--steps`, `--beat` or `--once`.
+
+growth.csv has a line of `order,suitcases,method,comparisons,moves` for each method of each row.
 
 ## What's proved and what's tested
 

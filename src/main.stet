@@ -3,6 +3,7 @@ import cli
 import csv
 import io
 import system
+import ./growth { Growth }
 import ./luggage { BagCount, Suitcase }
 import ./methods { Method }
 import ./ordering { Order, Seed }
@@ -15,21 +16,28 @@ data Options {
   suitcases: List<Text>,  // the suitcases in their starting order, such as Ana:12 Ben:7.5
   file: cli.FileOrDash?,  // read them from rows of owner,weight instead
   make: BagCount?,        // race N bags of 1 to N kg instead, shuffled unless --order is given
+  growth: BagCount?,      // count the work for 4, 8, 16 and so on up to N bags, and draw no race
   order: Order?,          // rearrange them before the race
   seed: Seed = 1,         // which shuffle to use
   methods: List<Method>,  // race this method (all five, if none is named)
   steps: Bool,            // print every comparison and move
   out: cli.File?,         // the folder for the pictures (default: race)
-  beat: Beat = 600ms,     // how long each comparison or move takes
+  beat: Beat?,            // how long each comparison or move takes (default: 600ms)
   once: Bool,             // stop at the finish instead of playing again
 }
-  where [not suitcases.is_empty(), file is not none, make is not none].count(given => given) == 1,
-    "give either suitcases, such as Ana:12 Ben:7.5, a --file of them or --make, and only one"
+  where is_just_one([suitcases.size > 0, file is not none, make is not none, growth is not none]),
+    "give either suitcases, such as Ana:12 Ben:7.5, or just one of --file, --make and --growth",
+    growth is none or not steps, "--growth draws no race, so it can't take --steps",
+    growth is none or beat is none, "--growth draws no race, so it can't take --beat",
+    growth is none or not once, "--growth draws no race, so it can't take --once"
 
 Options is cli.Cli {
   suitcases as "SUITCASE", file as "-f --file CSV", methods as "-m --method"
-  make as "--make N", order as "--order ORDER", seed as "--seed S", out as "-o --out FOLDER"
+  make as "--make N", growth as "--growth N", order as "--order ORDER", seed as "--seed S"
+  out as "-o --out FOLDER"
 }
+
+fn is_just_one(given: [Bool]) -> Bool { given.count(is_given => is_given) == 1 }
 
 type Beat = Duration where it >= 1ms, "must be at least 1ms"
 
@@ -103,14 +111,18 @@ fn save_pictures(race: Race, folder: Path, pace: Pace) -> List<Path> {
   saved
 }
 
-fn run(options: Options) {
-  // A refused run leaves the pictures as they were.
-  claim if fails Failure { exit_code: 2, .. } { save_pictures never called }
-  claim never uses files except [files.read, save_pictures]
+// Returns the paths that it saved.
+fn save_growth(growth: Growth, folder: Path) -> List<Path> {
+  io.make_folders(folder)
+  _lock = io.lock("{folder}/")
+  csv_path: Path = "{folder}/growth.csv"
+  io.save(csv_path, report.growth_csv(growth))
+  [csv_path]
+}
 
+fn show_race(options: Options, folder: Path) {
   race = Race.new(read_luggage(options), entrants(options))
-  folder: Path = if options.out is some(out) { out.path() } else { "race" }
-  pace = Pace { beat: options.beat, repeats: not options.once }
+  pace = Pace { beat: options.beat else 600ms, repeats: not options.once }
   saved = save_pictures(race, folder, pace) catch e { fail lost_output("{e}") }
 
   io.with_stdout(print => {
@@ -127,6 +139,33 @@ fn run(options: Options) {
     for path in saved { print("Saved {path}\n") }
   }) catch e {
     fail lost_output("{e}")
+  }
+}
+
+fn show_growth(options: Options, largest: BagCount, folder: Path) {
+  orders: List<Order> = if options.order is some(order) { [order] } else { Order.all }
+  growth = Growth.new(largest, orders, options.seed, entrants(options))
+  saved = save_growth(growth, folder) catch e { fail lost_output("{e}") }
+
+  io.with_stdout(print => {
+    print("{report.growth_table(growth)}\n")
+    for path in saved { print("Saved {path}\n") }
+  }) catch e {
+    fail lost_output("{e}")
+  }
+}
+
+fn run(options: Options) {
+  // A refused run leaves the folder as it was.
+  claim if fails Failure { exit_code: 2, .. } { save_pictures never called }
+  claim if fails Failure { exit_code: 2, .. } { save_growth never called }
+  claim never uses files except [files.read, save_pictures, save_growth]
+
+  folder: Path = if options.out is some(out) { out.path() } else { "race" }
+  if options.growth is some(largest) {
+    show_growth(options, largest, folder)
+  } else {
+    show_race(options, folder)
   }
 }
 

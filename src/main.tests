@@ -352,14 +352,14 @@ test "an error numbers suitcases as they were given" with scenarios {
   expect_refused(arguments, "suitcase 2: the owner's name is blank")
 }
 
-// Expects a refusal that names this option, and that an earlier race is left as it was.
+// Expects a refusal that names this option, and that the folder is left as it was.
 fn expect_option_refused(arguments: Str, option: Str) {
   with_tool(() => {
     expect run_command("-f class.csv -m heap").exit_code == 0
     earlier = pictures("race")
     refused = run_command(arguments)
     expect refused.exit_code == 2 and refused.stdout == "" and refused.stderr.contains(option)
-    expect pictures("race") == earlier
+    expect pictures("race") == earlier and growth_files("race").all(file => file is none)
   })
 }
 
@@ -423,9 +423,102 @@ test "made bags race just as if they had been typed" with scenarios {
 
 test "a bad number of bags is refused" with scenarios {
   count = each("0", "1025", "-3", "2.5", "many", "", "99999999999999999999")
-  expect_option_refused("--make {count}", "--make")
+  option = each("--make", "--growth")
+  expect_option_refused("{option} {count}", option)
 }
 
 test "--make is refused beside other luggage" with scenarios {
   expect_option_refused("--make 4 {each("Ana:12", "-f class.csv")}", "--make")
+}
+
+fn growth_files(folder: Str) -> List<Text?> { [read_file("{folder}/growth.csv")] }
+
+test "--growth tabulates the work for each order and size" with scenarios {
+  with_tool(() => {
+    expect run_command("--growth 40 --seed 7") == CommandResult {
+      stdout: """
+        Work is comparisons plus moves.
+        Order     Suitcases  Insertion  Selection  Merge  Heap  Quick  Least work
+        shuffled          4         17         12     20    16     10  quick
+        shuffled          8         56         42     63    62     34  quick
+        shuffled         16        175        148    176   177     85  quick
+        shuffled         32        577        550    439   504    221  quick
+        shuffled         40        826        846    599   686    327  quick
+        sorted            4          3          6     20    23      6  insertion
+        sorted            8          7         28     60    71     28  insertion
+        sorted           16         15        120    160   201    120  insertion
+        sorted           32         31        496    400   523    496  insertion
+        sorted           40         39        780    532   725    780  insertion
+        reversed          4         18         10     20    14     10  selection, quick
+        reversed          8         70         36     60    56     36  selection, quick
+        reversed         16        270        136    160   156    136  selection, quick
+        reversed         32       1054        528    400   426    528  merge
+        reversed         40       1638        820    548   586    820  merge
+
+        Saved race/growth.csv
+
+        """,
+    }
+
+    expect saved("race/growth.csv").contains("\nreversed,4,insertion,6,12\n")
+    expect pictures("race").all(picture => picture is none)
+  })
+}
+
+test "--growth takes one order, and the chosen methods once each" with scenarios {
+  with_tool(() => {
+    command = "--growth 128 --order reversed -m quick -m merge -m selection -m quick -o charts"
+    expect run_command(command) == CommandResult {
+      stdout: """
+        Work is comparisons plus moves.
+        Order     Suitcases  Quick  Merge  Selection  Least work
+        reversed          4     10     20         10  quick, selection
+        reversed          8     36     60         36  quick, selection
+        reversed         16    136    160        136  quick, selection
+        reversed         32    528    400        528  merge
+        reversed         64   2080    960       2080  merge
+        reversed        128   8256   2240       8256  merge
+
+        Saved charts/growth.csv
+
+        """,
+    }
+  })
+}
+
+test "growth.csv has the counts that each race reports" with scenarios {
+  options = each("", "--seed 2147483646 -m quick -m heap")
+  with_tool(() => {
+    var expected = "order,suitcases,method,comparisons,moves\n"
+    for order in ["shuffled", "sorted", "reversed"] {
+      for size in [4, 8, 11] {
+        for line in run_command("--make {size} --order {order} {options}").stdout.lines() {
+          [_, title, "sort", comparisons, moves, _] = line.words().list() else continue
+          expected.add("{order},{size},{title.lower_ascii()},{comparisons},{moves}\n")
+        }
+      }
+    }
+
+    expect run_command("--growth 11 {options}").exit_code == 0
+    expect saved("race/growth.csv") == expected
+  })
+}
+
+test "--growth is refused beside luggage, or an option that's only for a race" with scenarios {
+  other = each("Ana:12", "--file class.csv", "--make 4", "--steps", "--beat 600ms", "--once")
+  named = if other == "Ana:12" { "suitcases," } else { other.cut(' ').0 }
+  expect_option_refused("--growth 16 {other}", each("--growth", named))
+}
+
+test "--growth and a race leave each other's files alone" with scenarios {
+  with_tool(() => {
+    expect run_command("-f class.csv").exit_code == 0
+    earlier = pictures("race")
+    expect run_command("--growth 4").exit_code == 0
+    expect pictures("race") == earlier
+
+    counted = growth_files("race")
+    expect run_command("Ana:1").exit_code == 0
+    expect growth_files("race") == counted
+  })
 }

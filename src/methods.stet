@@ -12,6 +12,9 @@ pub table Method | title: Str       | idea: Str {
   quick          | "Quick sort"     | "Split around the last case, and repeat"
 }
 
+// The title as it heads a column or labels a line, such as "Merge".
+pub fn Method.short_title(self) -> Text { @title.trim_suffix(" sort") }
+
 // One method's finished work on some luggage.
 pub type Run {
   pub readonly method: Method,

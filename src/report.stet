@@ -1,6 +1,7 @@
-// What the command prints.
+// What the command prints, and the growth table as a spreadsheet.
 import unicode
 import ./floor { Spot }
+import ./growth { Growth }
 import ./race { Lane, Race }
 import ./reordering { Example }
 
@@ -70,4 +71,29 @@ pub fn step_list(lane: Lane) -> Text {
   }
 
   unicode.format_table(rows, [:right, :right, :left])
+}
+
+pub fn growth_table(growth: Growth) -> Text {
+  titles = growth.methods.map(method => method.short_title())
+  var lines: List<List<Text>> = [["Order", "Suitcases"] + titles + ["Least work"]]
+  for row in growth.rows {
+    work: List<Text> = row.totals.map(total => "{total.work()}")
+    winners = growth.winners(row).map(method => method.name).join(", ")
+    lines.push([row.order.name, "{row.size}"] + work + [winners])
+  }
+
+  alignments: List<unicode.Align> = [:left] + List.filled(1 + titles.size, :right)
+  "Work is comparisons plus moves.\n{unicode.format_table(lines, alignments)}"
+}
+
+pub fn growth_csv(growth: Growth) -> Text {
+  var csv = "order,suitcases,method,comparisons,moves\n"
+  for row in growth.rows {
+    for at, total in row.totals {
+      method = growth.methods[at]
+      csv.add("{row.order.name},{row.size},{method.name},{total.comparisons},{total.moves}\n")
+    }
+  }
+
+  csv
 }

@@ -1,0 +1,52 @@
+// Counts the work that each method does as the luggage grows.
+import ./luggage { BagCount, bags }
+import ./methods { Method }
+import ./ordering { Order, Seed }
+import ./race { Lane }
+import ./tally { Tally }
+
+// How a race of this many bags would finish, if they began in this order.
+pub data Row {
+  order: Order,
+  size: BagCount,
+  totals: List<Tally>,  // one for each method
+}
+
+pub data Growth { methods: List<Method>, orders: List<Order>, seed: Seed, rows: List<Row> }
+
+// Returns those of 4, 8, 16 and so on that are below `largest`, and then `largest`.
+fn sizes_up_to(largest: BagCount) -> List<BagCount> {
+  var sizes = List<BagCount>(), size = 4
+  while size < largest {
+    sizes.push(size)
+    size *= 2
+  }
+
+  sizes.push(largest)
+  sizes
+}
+
+// This runs the race's own lanes, but only one at a time, since a lane keeps all of its steps.
+fn count_row(order: Order, size: BagCount, seed: Seed, methods: [Method]) -> Row {
+  suitcases = order.arrange(bags(size), seed)
+  Row { order, size, totals: methods.map(method => Lane.new(method.run(suitcases)).total()) }
+}
+
+pub fn Growth.new(largest: BagCount, orders: [Order], seed: Seed, methods: [Method]) -> Growth {
+  var rows = List<Row>()
+  for order in orders {
+    for size in sizes_up_to(largest) { rows.push(count_row(order, size, seed, methods)) }
+  }
+
+  Growth { methods: copy methods, orders: copy orders, seed, rows }
+}
+
+// Returns every method that ties for the least work in this row.
+pub fn Growth.winners(self, row: Row) -> List<Method> {
+  var winners = List<Method>()
+  for at, total in row.totals {
+    if row.totals.all(other => total.work() <= other.work()) { winners.push(@methods[at]) }
+  }
+
+  winners
+}
