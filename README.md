@@ -85,12 +85,14 @@ prints
     reversed         16        136    160    136  selection, quick
     reversed         32        528    400    528  merge
 
+    Saved race/growth.svg
     Saved race/growth.csv
 
 The sizes are those of 4, 8, 16… that are below N, and then N, which is from 1 to 1024. Each row is what
 `--make` would count with that size, order and seed. Without `--order`, it covers all three orders. It
 can't be given with suitcases, `--file`, `--make`, `--steps`, `--beat` or `--once`.
 
+growth.svg is a still chart, with a panel for each order and a line for each method, all on one scale.
 growth.csv has a line of `order,suitcases,method,comparisons,moves` for each method of each row.
 
 ## What's proved and what's tested

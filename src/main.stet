@@ -3,6 +3,7 @@ import cli
 import csv
 import io
 import system
+import ./chart
 import ./growth { Growth }
 import ./luggage { BagCount, Suitcase }
 import ./methods { Method }
@@ -114,10 +115,14 @@ fn save_pictures(race: Race, folder: Path, pace: Pace) -> List<Path> {
 // Returns the paths that it saved.
 fn save_growth(growth: Growth, folder: Path) -> List<Path> {
   io.make_folders(folder)
+
+  // Another run could otherwise leave its chart beside these counts.
   _lock = io.lock("{folder}/")
+  chart_path: Path = "{folder}/growth.svg"
   csv_path: Path = "{folder}/growth.csv"
+  io.save(chart_path, chart.draw(growth))
   io.save(csv_path, report.growth_csv(growth))
-  [csv_path]
+  [chart_path, csv_path]
 }
 
 fn show_race(options: Options, folder: Path) {

@@ -431,7 +431,9 @@ test "--make is refused beside other luggage" with scenarios {
   expect_option_refused("--make 4 {each("Ana:12", "-f class.csv")}", "--make")
 }
 
-fn growth_files(folder: Str) -> List<Text?> { [read_file("{folder}/growth.csv")] }
+fn growth_files(folder: Str) -> List<Text?> {
+  [read_file("{folder}/growth.svg"), read_file("{folder}/growth.csv")]
+}
 
 test "--growth tabulates the work for each order and size" with scenarios {
   with_tool(() => {
@@ -455,6 +457,7 @@ test "--growth tabulates the work for each order and size" with scenarios {
         reversed         32       1054        528    400   426    528  merge
         reversed         40       1638        820    548   586    820  merge
 
+        Saved race/growth.svg
         Saved race/growth.csv
 
         """,
@@ -479,6 +482,7 @@ test "--growth takes one order, and the chosen methods once each" with scenarios
         reversed         64   2080    960       2080  merge
         reversed        128   8256   2240       8256  merge
 
+        Saved charts/growth.svg
         Saved charts/growth.csv
 
         """,
@@ -520,5 +524,23 @@ test "--growth and a race leave each other's files alone" with scenarios {
     counted = growth_files("race")
     expect run_command("Ana:1").exit_code == 0
     expect growth_files("race") == counted
+  })
+}
+
+test "the chart has a panel for each order, with each method's last total" with scenarios {
+  with_tool(() => {
+    expect run_command("--growth 40 --seed 7 -m merge -m heap").exit_code == 0
+    svg = saved("race/growth.svg")
+    expect svg.count(`class="panel"`) == 3 and svg.contains(">Shuffled, seed 7<")
+    expect svg.count(">Merge <") == 3 and svg.count(">Heap <") == 3
+    expect [599, 686, 532, 725, 548, 586].all(total => svg.contains(">{total}</tspan>"))
+  })
+}
+
+test "a seed leaves no mark if nothing is shuffled" with scenarios {
+  with_tool(() => {
+    expect run_command("--growth 9 --order sorted").exit_code == 0
+    expect run_command("--growth 9 --order sorted --seed 5 -o seeded").exit_code == 0
+    expect growth_files("seeded") == growth_files("race")
   })
 }

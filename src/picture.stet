@@ -9,7 +9,7 @@ import ./reordering { Example }
 import ./suitcase_art { fitted_text }
 import ./timeline { tick_of, ticks_per_beat }
 
-const style: Html = embed "style.html"
+pub const style: Html = embed "style.html"
 
 const margin = 16
 const header_height = 100
