@@ -93,7 +93,8 @@ The sizes are those of 4, 8, 16… that are below N, and then N, which is from 1
 can't be given with suitcases, `--file`, `--make`, `--steps`, `--beat` or `--once`.
 
 growth.svg is a still chart, with a panel for each order and a line for each method, all on one scale.
-growth.csv has a line of `order,suitcases,method,comparisons,moves` for each method of each row.
+Lines that run together are striped in their colors, and dots that meet are sliced. growth.csv has a
+line of `order,suitcases,method,comparisons,moves` for each method of each row.
 
 ## What's proved and what's tested
 

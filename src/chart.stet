@@ -20,7 +20,8 @@ const card_height = page_height - header_height - margin
 const plot_left = 86
 const plot_top = 96
 const plot_height = 446
-const dot_radius = 6
+const dot_radius = 7
+const stripe_length = 8
 
 // End labels have two lines each, in a column on the plot's right.
 const leader_width = 28
@@ -66,26 +67,41 @@ fn axes(scale: Scale) -> Html {
     """
 }
 
-// The path has a piece from each dot to the next.
+// The path has a piece from each dot to the next. Dashes start afresh in each piece, so two lines
+// that meet stay in step, however they got there.
 fn outline(line: Line, scale: Scale) -> Text {
   points: List<Text> = line.dots.map(dot => "{scale.x(dot.size)} {scale.y(dot.work)}")
   List.filled_by(points.size - 1, at => "M{points[at]}L{points[at + 1]}").join("")
 }
 
+// The lines are drawn whole, and then again in dashes, each with shorter ones than the line before.
+// So a line looks solid by itself, and any that coincide each keep a stripe.
 fn draw_lines(lines: [Line], scale: Scale) -> List<Html> {
-  lines.map(line => "<path class='line {line.method.name}' d='{outline(line, scale)}'/>")
+  var whole = List<Html>(), dashed = List<Html>()
+  for at, line in lines {
+    (name, path) = (line.method.name, outline(line, scale))
+    dashes = "{(lines.size - at) * stripe_length} {at * stripe_length}"
+    whole.push("<path class='line {name}' d='{path}'/>")
+    dashed.push("<path class='stripes {name}' d='{path}' stroke-dasharray='{dashes}'/>")
+  }
+
+  whole + dashed
 }
 
+// In the same way, dots that coincide each keep a slice, which is a thick dash around their center.
 fn draw_dots(lines: [Line], scale: Scale) -> List<Html> {
-  var dots = List<Html>()
-  for line in lines {
+  var whole = List<Html>(), slices = List<Html>()
+  for at, line in lines {
     for dot in line.dots {
-      (x, y) = (scale.x(dot.size), scale.y(dot.work))
-      dots.push("<circle class='dot {line.method.name}' cx='{x}' cy='{y}' r='{dot_radius}'/>")
+      (name, x, y) = (line.method.name, scale.x(dot.size), scale.y(dot.work))
+      whole.push("<circle class='dot {name}' cx='{x}' cy='{y}' r='{dot_radius}'/>")
+      slices.push("""
+        <circle class="slice {name}" cx="{x}" cy="{y}" r="{F64(dot_radius) / 2.0}" stroke-width="{dot_radius}" pathLength="{lines.size}" stroke-dasharray="{lines.size - at} {at}"/>
+        """)
     }
   }
 
-  dots
+  whole + slices
 }
 
 // Labels come in the order that their lines end, so their leaders can't cross.
@@ -140,13 +156,16 @@ pub fn draw(growth: Growth) -> Text {
   }
 
   heading = "How the work grows"
+  var key = "Work is comparisons plus moves."
+  key += " Each label gives the work for {largest.with_noun("suitcase", "suitcases")}."
+  if growth.methods.size > 1 { key += " Lines that run together are striped." }
   chart: Html = """
     <svg xmlns="http://www.w3.org/2000/svg" viewBox="0 0 {page_width} {page_height}" width="100%" height="100%">
     <title>{heading}</title>
     {picture.style}{style}
     <rect class="page" width="{page_width}" height="{page_height}"/>
     <text class="heading" x="{margin + 4}" y="42">{heading}</text>
-    <text class="key" x="{margin + 4}" y="72">Work is comparisons plus moves. Each label gives the work for {largest.with_noun("suitcase", "suitcases")}.</text>
+    <text class="key" x="{margin + 4}" y="72">{key}</text>
     {panels}</svg>
 
     """

@@ -1,7 +1,7 @@
 <style>
 .insertion { color: #ff6fb5 }
 .selection { color: #ffd23f }
-.merge { color: #7ee2a0 }
+.merge { color: #35c977 }
 .heap { color: #f4f0ff }
 .quick { color: #45a9ff }
 .key { font-size: 18px; fill: #aebbd3 }
@@ -10,8 +10,9 @@
 .grid { stroke: #2f456e }
 .tick { font-size: 16px; fill: #aebbd3 }
 .axis-title { font-size: 18px; text-anchor: middle }
-.line { fill: none; stroke: currentColor; stroke-width: 4 }
+.line, .stripes { fill: none; stroke: currentColor; stroke-width: 4 }
 .dot { fill: currentColor }
+.slice { fill: none; stroke: currentColor }
 .leader { stroke: currentColor; stroke-width: 1.5; stroke-dasharray: 2 2 }
 .label text { font-size: 18px; font-weight: bold; fill: currentColor }
 </style>
