@@ -94,7 +94,8 @@ can't be given with suitcases, `--file`, `--make`, `--steps`, `--beat` or `--onc
 
 growth.svg is a still chart, with a panel for each order and a line for each method, all on one scale.
 Lines that run together are striped in their colors, and dots that meet are sliced. growth.csv has a
-line of `order,suitcases,method,comparisons,moves` for each method of each row.
+line of `order,suitcases,method,comparisons,moves` for each method of each row. Both go in the `-o`
+folder, and are saved as pictures are. `--growth` leaves a race's files alone, and a race leaves these.
 
 ## What's proved and what's tested
 

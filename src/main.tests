@@ -544,3 +544,38 @@ test "a seed leaves no mark if nothing is shuffled" with scenarios {
     expect growth_files("seeded") == growth_files("race")
   })
 }
+
+test "a growth file that can't be saved ends the command with 3" with scenarios {
+  name = each("growth.svg", "growth.csv")
+  with_tool(() => {
+    // A folder takes the file's name.
+    expect run_command("A:1 -o race/{name}").exit_code == 0
+    failed = run_command("--growth 4")
+    expect failed.exit_code == 3 and failed.stdout == "" and failed.stderr.contains(name)
+    expect run_command("--growth 4 -o class.csv").exit_code == 3
+  })
+}
+
+test "two runs at once leave one's chart with its own counts" with scenarios {
+  set_time_limit(120s)
+
+  other = each("--growth 3 --order reversed -m merge", "Ana:1 Ben:1 -m heap")
+  with_tool(() => check_concurrent("--growth 2 --order sorted -m heap", other))
+}
+
+test "an interrupted --growth leaves each file old or new, and a second mends it" with scenarios {
+  set_time_limit(120s)
+
+  command = "--growth 3 --order reversed -m merge"
+  with_tool(() => {
+    expect run_command("--growth 2 --order sorted -m heap").exit_code == 0
+    expect run_command("{command} -o finished").exit_code == 0
+    (earlier, finished) = (growth_files("race"), growth_files("finished"))
+
+    simulate(() => { _ = run_command(command) })
+    for at, left in growth_files("race") { expect left == earlier[at] or left == finished[at] }
+
+    expect run_command(command).exit_code == 0
+    expect growth_files("race") == finished
+  })
+}
