@@ -2,7 +2,8 @@
 
 A command that races insertion, selection, merge, heap and quick sort on tagged luggage. It saves the
 race as an animated SVG, with a lane and counters for each method. If a method reorders equal weights,
-it also saves the two or three of your suitcases that are enough to show it.
+it also saves the two or three of your suitcases that are enough to show it. It can also tabulate and
+chart how the work grows with the luggage, in each starting order.
 
 ## Running it
 
@@ -35,7 +36,7 @@ Open the pictures in a web browser. For all five methods on ten suitcases, playe
 | `--order ORDER` | Rearrange the luggage before the race: `shuffled`, `sorted` (lightest first) or `reversed` (heaviest first). The last two keep equal weights in the order given. Badges, # numbers, verdicts and examples go by the new order. |
 | `--seed S` | Picks the shuffle, so that a lesson can be repeated. It's from 1 to 2147483646, and the default is 1. |
 | `-m`, `--method NAME` | `insertion`, `selection`, `merge`, `heap` or `quick`. Repeat it for more lanes. The default is all five. |
-| `-o`, `--out FOLDER` | Where the pictures go. The default is `race`. Each run replaces `race.svg`, and replaces or removes each `METHOD-example.svg`. |
+| `-o`, `--out FOLDER` | Where the pictures go. The default is `race`. Each race replaces `race.svg`, and replaces or removes each `METHOD-example.svg`. |
 | `--beat TIME` | How long each comparison or move takes. The default is `600ms`. |
 | `--once` | Stop at the finish instead of playing again. |
 | `--steps` | Also print every comparison and move. |
@@ -46,7 +47,7 @@ save or print.
 A run that's interrupted, as by Ctrl-C or a full disk, keeps the old pictures that it hasn't yet
 replaced. The folder may then hold pictures of two runs, and running the command again mends it.
 
-Six to sixteen suitcases suit a projector. There's no limit, but the picture grows with the work:
+Six to sixteen suitcases suit a projector. Your own luggage has no limit, but the picture grows with the work:
 100 suitcases make 2 MB, and 1,000 make 170 MB.
 
 ## Reading the race
@@ -101,7 +102,8 @@ folder, and are saved as pictures are. `--growth` leaves a race's files alone, a
 
 The methods make a *recording* of their steps. That's set out as a *timeline*, which says which cell
 of a grid each suitcase is in, and when. The timeline is then written as SVG. The proofs stop at the
-timeline and the badge numbers, so all that's on the screen or in the report is only tested.
+timeline, the badge numbers and the growth counts, so all that's on the screen, in the report or in
+growth.csv is only tested.
 
 **Proved,** for any luggage that fits in memory:
 - Each method finishes, with all the suitcases on the belt from lightest to heaviest. It never
@@ -121,6 +123,11 @@ timeline and the badge numbers, so all that's on the screen or in the report is 
 - Suitcases of the same weight each get a badge number, and one that arrived later gets a higher one.
   That the tags and sentences show those numbers is only tested.
 - A run whose luggage is refused writes and removes no file. Which luggage is refused is only tested.
+- Rearranging never loses, repeats or alters a suitcase. Sorted is lightest first and reversed is
+  heaviest first, and both keep equal weights in the order given. Which shuffle a seed picks, and that
+  the race then starts from the new order, are only tested.
+- Each growth count is of the steps that its method records on the bags of that row's size, order and
+  seed. Which rows there are, and that `--make` races those same bags, are only tested.
 
 **Checked on every run:** that the search for an example finds one. The command would crash rather
 than accuse a method without one.
@@ -142,6 +149,12 @@ than accuse a method without one.
 - That each method is the textbook's, with the same counts of comparisons and moves, and the same
   final order. The proofs alone would let a method look at a weight without counting a comparison.
 - That an example needs at most three suitcases, and is saved before the race that accuses its method.
-- That two runs into one folder don't mix their pictures.
-- That an interrupted run leaves each picture old or new, and that running it again mends the folder.
+- That rearranged or made luggage gives the same report and pictures as typing it in that order.
+- That the growth table, file and chart agree with each other and with real races, on linear axes
+  that start at zero. test/growth.py reads them all back, for up to 1024 suitcases.
+- That the chart fits the window, that no label overlaps another or is cut off, and that every line
+  shows its color. test/chart.py looks at those in Chromium.
+- That two runs into one folder don't mix their pictures or growth files, and that a race and
+  `--growth` leave each other's files alone.
+- That an interrupted run leaves each file old or new, and that running it again mends the folder.
 - Reading the luggage and the options.

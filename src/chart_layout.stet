@@ -34,6 +34,10 @@ pub fn Axis.distance(self, value: Int, length: Int) -> F64 { F64(value * length)
 // label gets the height that it wants, unless that would crowd the others.
 pub fn spread(wanted: [Int], gap: Size, ceiling: Size) -> List<Int> {
   require (wanted.size - 1) * gap <= ceiling
+  claim result.size == wanted.size
+  claim every at, height in result {
+    0 <= height <= ceiling and every below in 0..at { result[below] + gap <= height }
+  }
 
   var heights = List<Int>(), lowest = 0
   for at, height in wanted {

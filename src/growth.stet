@@ -28,11 +28,25 @@ fn sizes_up_to(largest: BagCount) -> List<BagCount> {
 
 // This runs the race's own lanes, but only one at a time, since a lane keeps all of its steps.
 fn count_row(order: Order, size: BagCount, seed: Seed, methods: [Method]) -> Row {
+  claim result.order == order and result.size == size and result.totals.size == methods.size
+  claim every at, total in result.totals {
+    total.matches(methods[at].run(order.arrange(bags(size), seed)).floor.steps)
+  }
+
   suitcases = order.arrange(bags(size), seed)
   Row { order, size, totals: methods.map(method => Lane.new(method.run(suitcases)).total()) }
 }
 
 pub fn Growth.new(largest: BagCount, orders: [Order], seed: Seed, methods: [Method]) -> Growth {
+  claim result.methods == methods and result.orders == orders and result.seed == seed
+
+  // Each count is of the steps that the method takes on the luggage that --make would race.
+  claim every row in result.rows {
+    row.totals.size == methods.size and every at, total in row.totals {
+      total.matches(methods[at].run(row.order.arrange(bags(row.size), seed)).floor.steps)
+    }
+  }
+
   var rows = List<Row>()
   for order in orders {
     for size in sizes_up_to(largest) { rows.push(count_row(order, size, seed, methods)) }

@@ -164,6 +164,9 @@ fn run(options: Options) {
   // A refused run leaves the folder as it was.
   claim if fails Failure { exit_code: 2, .. } { save_pictures never called }
   claim if fails Failure { exit_code: 2, .. } { save_growth never called }
+
+  // A race and --growth leave each other's files alone.
+  claim if options.growth is none { save_growth never called } else { save_pictures never called }
   claim never uses files except [files.read, save_pictures, save_growth]
 
   folder: Path = if options.out is some(out) { out.path() } else { "race" }

@@ -21,6 +21,8 @@ pub type Lane {
   claim if @run.method is :insertion | :merge { @accusation is none }
 
 pub fn Lane.new(take run: Run) -> Lane {
+  claim identical(result.run, old run)
+
   tallies = running_tallies(run.floor.steps)
   accusation: Example? = if find_trade(run) is some(pair) { reduce(run, pair) } else { none }
   Lane { run, tallies, accusation }
