@@ -47,8 +47,8 @@ save or print.
 A run that's interrupted, as by Ctrl-C or a full disk, keeps the old pictures that it hasn't yet
 replaced. The folder may then hold pictures of two runs, and running the command again mends it.
 
-Six to sixteen suitcases suit a projector. Your own luggage has no limit, but the picture grows with the work:
-100 suitcases make 2 MB, and 1,000 make 170 MB.
+Six to sixteen suitcases suit a projector. Your own luggage has no limit, but the picture grows with the
+work: 100 suitcases make 2 MB, 1,000 make 170 MB, and `--make 1024 --order reversed` makes 340 MB.
 
 ## Reading the race
 
