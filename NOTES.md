@@ -1,14 +1,18 @@
 # Notes
 
 ## Open questions
-- **Is a bad seed refused when nothing is shuffled?** Here it is, so `--order sorted --seed 0` exits
-  with 2. Only a seed from 1 to 2147483646 is ignored.
+- **Is selection or quick sort lucky when no suitcase is lighter than the shared weight,** as in
+  `Ana:5 Cy:5 Ben:9 --luck`? Here it isn't, and the lane stays "kept in order", with no example. The
+  ticket would call it lucky, but its example wouldn't reorder anything, which breaks rule 3. Nor
+  would any other: those two methods keep such a tie in order however the suitcases are arranged.
+  Adding one lighter suitcase to the lesson shows them up.
 
 ## Rules that must always hold
 1. Every suitcase is visible exactly once in each lane, at all times. From the start to the
    finish, none vanishes, jumps, leaves its lane or hides behind another.
 2. The counters match the comparisons and moves that have been shown so far.
 3. A method is accused of reordering equal weights only with an example in which it really does.
+   Calling it lucky counts as accusing it.
 4. If equal weights trade order in a lane, I'm told, and I get a small example of it.
 5. Every lane ends with all the suitcases on the belt, from lightest to heaviest.
 6. Each lane does what the method in its title does, in the version that README.md names. So
@@ -19,6 +23,8 @@
 9. Every count in the growth table, file and chart is what the race of that luggage would show.
 10. Rearranging never loses, repeats or alters a suitcase. The report and pictures are exactly those
     of giving the luggage in its new order.
+11. `--luck` changes no count, place or movement in the race.
+12. Insertion and merge sort are never called lucky.
 
 ## Other rules
 - A picture waits 3 beats before the start and 10 after the last finish. Unless `--once` is given,
@@ -29,8 +35,13 @@
 - Lanes with the same total of comparisons and moves share a place.
 - Lanes come in the order that their methods were named, and one that's named twice gets one lane.
 - If several pairs trade order in a lane, the example is about the leftmost pair of neighbors that did.
-- A lane is accused only for what it did to this luggage, and "kept in order" says nothing of any
-  other. With no equal weights, the report says "none".
+- Without `--luck`, a lane is accused only for what it did to this luggage. "Kept in order" never says
+  anything of other luggage. With no equal weights, the report says "none".
+- With `--luck`, a selection, heap or quick sort lane that kept equal weights in order is "kept by
+  luck", in amber, and nothing in that lane lights up pink. Its example is the first two to arrive of
+  the heaviest shared weight and then, except for heap sort, the first of the lightest of the others.
+- A lucky lane's example is reported, drawn, saved and removed like any other. In its own picture the
+  pair does trade order, so there it's "reordered", and pink.
 - A weight must be above 0. One with more than 3 decimals is refused, since rounding could make a tie.
 - An argument with more than one colon is refused as a list, whatever else is wrong with it. If
   several suitcases are at fault, the first is reported.
@@ -52,6 +63,7 @@
 - Each picture is replaced whole, and an interrupted run keeps the old ones that it hasn't yet replaced.
 - A race of up to 24 suitcases fits itself to the window. A longer one keeps its size, and scrolls.
 - Luggage is checked before it's rearranged, so an error numbers suitcases as they were given.
+- A bad seed is refused even when nothing is shuffled.
 - A shuffle starts with x as the seed. For each position i, from the last down to 2, it sets x to
   48271x mod 2147483647, and swaps positions i and (x mod i) + 1. Each row of `--growth` starts afresh.
 - The growth table's columns, and the methods under "Least work", come in the order of the lanes.
