@@ -1,4 +1,6 @@
-// Finds equal weights that traded order, and the fewest suitcases that show it.
+// Finds equal weights that traded order, and the fewest suitcases that show it. For a lane in which
+// none did, it finds a few suitcases that show that they could have.
+import ./luggage { Suitcase }
 import ./methods { Run }
 
 // Two suitcases, in the order that they arrived.
@@ -41,7 +43,7 @@ pub fn find_trade(run: Run) -> Pair? {
   none
 }
 
-// A few of a lane's suitcases, sorted by themselves, in which a pair still trades order.
+// A few of a lane's suitcases, sorted by themselves, in which a pair trades order.
 pub type Example {
   pub readonly kept: List<Size>,  // which of the lane's suitcases these are
   pub readonly run: Run,
@@ -96,6 +98,45 @@ fn with_bystanders(lane: Run, pair: Pair, kept: [Size], start: Size, more: Size)
   }
 
   none
+}
+
+// The first two to arrive of the heaviest weight that's shared.
+fn heaviest_tie(suitcases: [Suitcase]) -> Pair? {
+  var tie: Pair? = none, first_weighing = Map<Int, Size>()
+  for second, suitcase in suitcases {
+    first = first_weighing.get_or_insert(suitcase.weight.units, second)
+    if first == second { continue }
+    if tie is some(pair) and suitcases[pair.first].weight >= suitcase.weight { continue }
+    tie = Pair { first, second }
+  }
+
+  tie
+}
+
+// The first of the lightest suitcases outside the pair.
+fn lightest_other(suitcases: [Suitcase], pair: Pair) -> Size? {
+  var lightest: Size? = none
+  for at, suitcase in suitcases {
+    if at == pair.first or at == pair.second { continue }
+    if lightest is some(other) and suitcases[other].weight <= suitcase.weight { continue }
+    lightest = at
+  }
+
+  lightest
+}
+
+// Returns a few of the lane's suitcases, in an order that makes its method reorder two of them.
+// Selection and quick sort only do that for a suitcase that's lighter than the pair. If the luggage
+// has none, they'd keep it in order however it was arranged, so there's no example and no luck.
+pub fn find_luck(lane: Run) -> Example? {
+  suitcases = lane.floor.suitcases
+  pair = try heaviest_tie(suitcases)
+  match lane.method {
+    :insertion | :merge => none
+    :heap => try_selection(lane, pair, [pair.first, pair.second])
+    :selection | :quick =>
+      try_selection(lane, pair, [pair.first, pair.second, try lightest_other(suitcases, pair)])
+  }
 }
 
 fn try_selection(lane: Run, pair: Pair, kept: [Size]) -> Example? {
