@@ -2,8 +2,9 @@
 
 A command that races insertion, selection, merge, heap and quick sort on tagged luggage. It saves the
 race as an animated SVG, with a lane and counters for each method. If a method reorders equal weights,
-it also saves the two or three of your suitcases that are enough to show it. It can also tabulate and
-chart how the work grows with the luggage, in each starting order.
+it also saves the two or three of your suitcases that are enough to show it. It can also say when equal
+weights were kept only by luck, and tabulate and chart how the work grows with the luggage, in each
+starting order.
 
 ## Running it
 
@@ -40,6 +41,7 @@ Open the pictures in a web browser. For all five methods on ten suitcases, playe
 | `--beat TIME` | How long each comparison or move takes. The default is `600ms`. |
 | `--once` | Stop at the finish instead of playing again. |
 | `--steps` | Also print every comparison and move. |
+| `--luck` | Say when equal weights were kept in order only by luck. See below. |
 
 It exits with 2 for bad options or luggage, and leaves the folder alone. It exits with 3 if it can't
 save or print.
@@ -73,6 +75,33 @@ badge numbers.
 | Heap | Builds a max-heap from the bottom up, and sifts down by swaps | None |
 | Quick | Lomuto's partition around the last suitcase, with ties going to its left | None |
 
+## Kept by luck
+
+Selection, heap and quick sort often happen to keep equal weights in order. With `--luck`, such a lane
+says "Equal weights kept by luck" in amber, and gets an example too. The race itself is the same.
+
+    out/suitcases Di:7 Ana:12 Ben:20 Cy:12 --luck -m insertion -m selection
+
+prints
+
+    Place  Method          Comparisons  Moves  Equal weights
+    1st    Insertion sort            4      3  kept in order
+    2nd    Selection sort            6      2  kept by luck
+
+    Selection sort was lucky. It puts #4 Cy (12 kg) ahead of #2 Ana (12 kg), given these 3:
+      before  #2 Ana (12 kg), #4 Cy (12 kg), #1 Di (7 kg)
+      after   #1 Di (7 kg), #4 Cy (12 kg), #2 Ana (12 kg)
+
+    Saved race/race.svg
+    Saved race/selection-example.svg
+
+The example is the first two to arrive of the heaviest weight that's shared and then, except for heap
+sort, the lightest of the others, or the first to arrive of those.
+
+**Give a suitcase that's lighter than the tie.** With none, as in `Ben:9 Ana:5 Cy:5`, selection and quick
+sort keep the order however your suitcases are arranged. No example could show them up, so they still
+say "kept in order". Heap sort needs only the pair.
+
 ## How the work grows
 
     out/suitcases --growth 32 --order reversed -m selection -m merge -m quick
@@ -91,7 +120,7 @@ prints
 
 The sizes are those of 4, 8, 16… that are below N, and then N, which is from 1 to 1024. Each row is what
 `--make` would count with that size, order and seed. Without `--order`, it covers all three orders. It
-can't be given with suitcases, `--file`, `--make`, `--steps`, `--beat` or `--once`.
+can't be given with suitcases, `--file`, `--make`, `--steps`, `--luck`, `--beat` or `--once`.
 
 growth.svg is a still chart, with a panel for each order and a line for each method, all on one scale.
 Lines that run together are striped in their colors, and dots that meet are sliced. growth.csv has a

@@ -22,6 +22,7 @@ data Options {
   seed: Seed = 1,         // which shuffle to use
   methods: List<Method>,  // race this method (all five, if none is named)
   steps: Bool,            // print every comparison and move
+  luck: Bool,             // say when equal weights were kept in order only by luck
   out: cli.File?,         // the folder for the pictures (default: race)
   beat: Beat?,            // how long each comparison or move takes (default: 600ms)
   once: Bool,             // stop at the finish instead of playing again
@@ -29,6 +30,7 @@ data Options {
   where is_just_one([suitcases.size > 0, file is not none, make is not none, growth is not none]),
     "give either suitcases, such as Ana:12 Ben:7.5, or just one of --file, --make and --growth",
     growth is none or not steps, "--growth draws no race, so it can't take --steps",
+    growth is none or not luck, "--growth draws no race, so it can't take --luck",
     growth is none or beat is none, "--growth draws no race, so it can't take --beat",
     growth is none or not once, "--growth draws no race, so it can't take --once"
 
@@ -93,7 +95,7 @@ fn save_pictures(race: Race, folder: Path, pace: Pace) -> List<Path> {
   _lock = io.lock("{folder}/")
   var saved = List<Path>(), accused = List<Method>()
   for lane in race.lanes {
-    example = lane.accusation else continue
+    example = lane.accusation else lane.luck else continue
     path = example_path(folder, lane.run.method)
     io.save(path, picture.of_example(race, example, pace))
     saved.push(path)
@@ -126,7 +128,7 @@ fn save_growth(growth: Growth, folder: Path) -> List<Path> {
 }
 
 fn show_race(options: Options, folder: Path) {
-  race = Race.new(read_luggage(options), entrants(options))
+  race = Race.new(read_luggage(options), entrants(options), options.luck)
   pace = Pace { beat: options.beat else 600ms, repeats: not options.once }
   saved = save_pictures(race, folder, pace) catch e { fail lost_output("{e}") }
 
@@ -138,6 +140,7 @@ fn show_race(options: Options, folder: Path) {
     print(report.scoreboard(race))
     for lane in race.lanes {
       if lane.accusation is some(example) { print("\n{report.accusation(example)}") }
+      if lane.luck is some(example) { print("\n{report.luck(example)}") }
     }
 
     print("\n")

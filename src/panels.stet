@@ -56,6 +56,13 @@ fn track(lane: Lane, playback: Playback) -> Html {
 }
 
 fn verdict(race: Race, lane: Lane) -> Html {
+  // The amber isn't in the style sheet, since that would change the files of runs without --luck.
+  if lane.luck is not none {
+    return """
+      <text class="verdict lucky" x="112" y="150" style="fill: #ffb020">Equal weights kept by luck</text>
+      """
+  }
+
   example = lane.accusation else {
     if not race.has_ties() { return "" }
     return "<text class='verdict kept' x='112' y='150'>Equal weights kept in order</text>"

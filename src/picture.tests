@@ -74,21 +74,27 @@ fn called(suitcase: Drawn, beside: Drawn, all: [Drawn]) -> Text {
 
 fn expect_told_apart(owned: [(Owner, Int)], method: Method) {
   suitcases = luggage.from_arguments(owned.map(((owner, weight)) => "{owner.typed}:{weight}"))
-  race = Race.new(suitcases, [method])
+  race = Race.new(suitcases, [method], looks_for_luck: true)
   pace = Pace { beat: 1s, repeats: false }
   race_svg = of_race(race, pace)
   drawn = drawn_suitcases(race_svg)
   names: List<Text> = owned.map(((owner, _)) => seen(owner.typed))
   expect drawn.map(suitcase => suitcase.tag) == names.map(name => expected_tag(name, names))
 
-  example = race.lanes[0].accusation else return
+  lane = race.lanes[0]
+  example = lane.accusation else lane.luck else return
   example_svg = of_example(race, example, pace)
   expect drawn_suitcases(example_svg) == example.kept.map(suitcase => drawn[suitcase])
 
   pair = example.lane_pair()
   first = called(drawn[pair.first], drawn[pair.second], drawn)
   second = called(drawn[pair.second], drawn[pair.first], drawn)
-  expect words(race_svg, "detail") == "{second} passed {first}"
+  if lane.luck is none {
+    expect words(race_svg, "detail") == "{second} passed {first}"
+  } else {
+    expect words(race_svg, "detail") is none
+  }
+
   expect words(example_svg, "detail") == "{second} passed {first}"
   expect words(example_svg, "note")
     == "Both cases weigh {owned[pair.first].1} kg, and {first} arrives before {second}."
@@ -106,6 +112,18 @@ test "a tag keeps its ends in an example without the name that it clashed with" 
 test "a third suitcase brings badges only if it reads like one of the pair, at their weight" {
   third = (each(Owner.ana_with_break, Owner.jo_ann_far_apart, Owner.joann), each(5, 9))
   expect_told_apart([(:ana, 5), (:jo_ann, 5), third, (:bronte, 1)], each(Method.all))
+}
+
+test "a lucky example's suitcases keep the tags and badges of the race" {
+  owned: List<(Owner, Int)> = [
+    (:passenger_10, 1),
+    (:ana, 1),
+    (:ana, 5),
+    (:jo_ann, 5),
+    (:ana, 5),
+    (:passenger_11, 9),
+  ]
+  expect_told_apart(owned, each(Method.all))
 }
 
 type Heft = Int where 1 <= it <= 3

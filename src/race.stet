@@ -2,13 +2,14 @@
 import ./luggage { Suitcase }
 import ./markings { Marking, mark_all }
 import ./methods { Method, Run }
-import ./reordering { Example, Pair, find_trade, reduce, trades_order }
+import ./reordering { Example, Pair, find_luck, find_trade, reduce, trades_order }
 import ./tally { Tally, running_tallies }
 
 pub type Lane {
   pub readonly run: Run,
   pub readonly tallies: List<Tally>,  // before each step, and then at the finish
   pub readonly accusation: Example?,  // that the method reordered equal weights
+  pub readonly luck: Example?,        // that it kept them in order only by luck
 }
   claim @tallies.size == @run.floor.steps.size + 1
   claim every done, tally in @tallies { tally.matches(@run.floor.steps[..done]) }
@@ -20,12 +21,13 @@ pub type Lane {
   }
   claim if @run.method is :insertion | :merge { @accusation is none }
 
-pub fn Lane.new(take run: Run) -> Lane {
+pub fn Lane.new(take run: Run, looks_for_luck: Bool = false) -> Lane {
   claim identical(result.run, old run)
 
   tallies = running_tallies(run.floor.steps)
   accusation: Example? = if find_trade(run) is some(pair) { reduce(run, pair) } else { none }
-  Lane { run, tallies, accusation }
+  luck: Example? = if looks_for_luck and accusation is none { find_luck(run) } else { none }
+  Lane { run, tallies, accusation, luck }
 }
 
 pub fn Lane.total(self) -> Tally {
@@ -40,13 +42,13 @@ pub data Race {
   lanes: List<Lane>,
 }
 
-pub fn Race.new(suitcases: [Suitcase], entrants: [Method]) -> Race {
+pub fn Race.new(suitcases: [Suitcase], entrants: [Method], looks_for_luck: Bool = false) -> Race {
   claim result.suitcases == suitcases and result.lanes.size == entrants.size
   claim every at, lane in result.lanes {
     lane.run.method == entrants[at] and lane.run.floor.suitcases == suitcases
   }
 
-  lanes = entrants.map(method => Lane.new(method.run(suitcases)))
+  lanes = entrants.map(method => Lane.new(method.run(suitcases), looks_for_luck))
   Race { suitcases: copy suitcases, markings: mark_all(suitcases), lanes }
 }
 

@@ -1,4 +1,4 @@
-import ./samples { weighing }
+import ./samples { SmallWeight, weighing }
 
 test "the work on three suitcases, counted by hand" {
   race = Race.new(weighing([3, 1, 2]), Method.all)
@@ -14,4 +14,14 @@ test "lanes that tie share a place, and the next place is skipped" {
 test "one suitcase needs no work" {
   race = Race.new(weighing([5]), Method.all)
   expect race.lanes.all(lane => lane.total() == Tally {} and race.place(lane) == "1st")
+}
+
+test "luck changes no step or place" (weights: List<SmallWeight>) {
+  suitcases = weighing(weights.map(weight => Int(weight)))
+  plain = Race.new(suitcases, Method.all)
+  lucky = Race.new(suitcases, Method.all, looks_for_luck: true)
+  for at, lane in lucky.lanes {
+    expect lane.run.floor.steps == plain.lanes[at].run.floor.steps
+    expect lucky.place(lane) == plain.place(plain.lanes[at]) and plain.lanes[at].luck is none
+  }
 }

@@ -9,6 +9,8 @@ import ./reordering { Example }
 fn verdict(race: Race, lane: Lane) -> Str {
   if lane.accusation is not none {
     "reordered"
+  } else if lane.luck is not none {
+    "kept by luck"
   } else if race.has_ties() {
     "kept in order"
   } else {
@@ -37,17 +39,30 @@ fn numbered(example: Example, suitcase: Size) -> Text {
   "#{example.kept[suitcase] + 1} {example.run.floor.suitcases[suitcase].label()}"
 }
 
-pub fn accusation(example: Example) -> Text {
+fn passing(example: Example) -> Text {
+  "{numbered(example, example.pair.second)} ahead of {numbered(example, example.pair.first)}"
+}
+
+fn before_and_after(example: Example) -> Text {
   run = example.run
-  first = numbered(example, example.pair.first)
-  second = numbered(example, example.pair.second)
   before = List.filled_by(run.order.size, suitcase => numbered(example, suitcase))
   after = run.order.map(suitcase => numbered(example, suitcase))
-  """
-    {run.method.title} put {second} ahead of {first}. It does so with just these {run.order.size}:
-      before  {before.join(", ")}
-      after   {after.join(", ")}
+  "  before  {before.join(", ")}\n  after   {after.join(", ")}\n"
+}
 
+pub fn accusation(example: Example) -> Text {
+  (title, count) = (example.run.method.title, example.kept.size)
+  """
+    {title} put {passing(example)}. It does so with just these {count}:
+    {before_and_after(example)}
+    """
+}
+
+pub fn luck(example: Example) -> Text {
+  (title, count) = (example.run.method.title, example.kept.size)
+  """
+    {title} was lucky. It puts {passing(example)}, given these {count}:
+    {before_and_after(example)}
     """
 }
 
