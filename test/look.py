@@ -74,6 +74,28 @@ def check_picture(tab, path, stride=1, lap=0):
             check_lane(each, lane, time)
 
 
+def check_amber(tab):
+    """In the picture that's open, only the lucky verdicts are amber, and they stay off the belt."""
+    verdicts = tab.run("""
+        all(picture, ".lane").map((lane) => {
+          const verdict = boxOf(lane.querySelector(".verdict"));
+          const isAmber = (at) => {
+            const [red, green, blue] = shots.whole.data.slice(at, at + 3);
+            return red > 230 && 150 < green && green < 195 && blue < 60;
+          };
+          return {
+            words: lane.querySelector(".verdict").textContent,
+            amber: countPixels(verdict, isAmber),
+            fits: boxOf(lane.querySelector(".belt")).right < verdict.left
+              && verdict.right < boxOf(lane.querySelector(".card")).right,
+          };
+        })""")
+    assert sum("luck" in each["words"] for each in verdicts) == 3, verdicts
+    for each in verdicts:
+        assert each["fits"], each
+        assert each["amber"] > 100 if "luck" in each["words"] else each["amber"] == 0, each
+
+
 def main():
     with browser.open_tab(browser.chromium_or_skip()) as tab:
         # The smallest suitcase has the widest words, and the largest has a badge.
@@ -87,6 +109,10 @@ def main():
         )
         check_picture(tab, "race/race.svg")
         check_picture(tab, "race/selection-example.svg", lap=1)
+
+        watch.race(watch.luggage([7, 12, 20, 12]), luck=True)
+        check_picture(tab, "race/race.svg", stride=100)
+        check_amber(tab)
 
         # This race is too long to fit itself to the window, and its counters have three digits.
         watch.race(watch.luggage([at * 7 % 13 + 1 for at in range(25)]))

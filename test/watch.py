@@ -219,7 +219,19 @@ def check_counter(lane, name, starts):
         assert reading == bisect.bisect_right(starts, time), (name, time)
 
 
-def check_verdict(lane):
+def lucky_example(lane):
+    """The suitcases that --luck shows the lane up with, if it kept equal weights in order."""
+    shared = [weight for weight in lane.weights if lane.weights.count(weight) > 1]
+    if not shared or lane.method in ["Insertion sort", "Merge sort"]:
+        return None
+    pair = [each for each in lane.suitcases if float(each.weight) == max(shared)][:2]
+    if lane.method == "Heap sort":
+        return pair
+    lightest = lane.suitcases[lane.weights.index(min(lane.weights))]
+    return [*pair, lightest] if min(lane.weights) < max(shared) else None
+
+
+def check_verdict(lane, luck):
     """Returns the pair that the lane accuses its method over, in the order that they arrived.
 
     It has to accuse it just if equal weights traded, and over the leftmost neighbors that did.
@@ -227,11 +239,14 @@ def check_verdict(lane):
     order = lane.order(1)
     has_traded = order != sorted(range(len(order)), key=lane.weights.__getitem__)
     has_ties = len(set(lane.weights)) < len(lane.weights)
+    is_lucky = luck and not has_traded and lucky_example(lane) is not None
+    kept = "Equal weights kept by luck" if is_lucky else "Equal weights kept in order"
     assert [verdict.text for verdict in find_all(lane.element, "verdict")] == (
-        ["Equal weights reordered"] if has_traded else ["Equal weights kept in order"] * has_ties
+        ["Equal weights reordered"] if has_traded else [kept] * has_ties
     )
     assert bool(find_all(lane.element, "reordered")) == has_traded
-    assert bool(find_all(lane.element, "kept")) == (has_ties and not has_traded)
+    assert bool(find_all(lane.element, "kept")) == (has_ties and not has_traded and not is_lucky)
+    assert bool(find_all(lane.element, "lucky")) == is_lucky
 
     last_step = max(move_starts(lane) + comparison_starts(lane), default=0)
     result = visibility(find(lane.element, "result"))
@@ -267,7 +282,7 @@ def check_focus(lane):
             assert left <= x < right or (bay is not None and y == float(bay.get("y")))
 
 
-def check_lane(lane, suitcases):
+def check_lane(lane, suitcases, luck=False):
     """Returns the lane's final counts, and any pair that it accuses its method over."""
     check_drawings(lane)
     check_suitcases(lane, suitcases)
@@ -275,7 +290,7 @@ def check_lane(lane, suitcases):
     comparisons, moves = comparison_starts(lane), move_starts(lane)
     check_counter(lane, "comparisons", comparisons)
     check_counter(lane, "moves", moves)
-    return len(comparisons), len(moves), check_verdict(lane)
+    return len(comparisons), len(moves), check_verdict(lane, luck)
 
 
 def check_medal(lane, place):
@@ -283,11 +298,11 @@ def check_medal(lane, place):
     assert find(lane.element, "medal").get("class") == f"medal medal-{place}"
 
 
-def check_example(path, accused, pair):
+def check_example(path, accused, pair, lucky=None):
     """Returns what the report has to say about this example."""
     heading, notes, (lane,) = read_picture(path)
     assert lane.method == accused.method and len(lane.suitcases) <= 3
-    kept = [suitcase for suitcase in accused.suitcases if suitcase in lane.suitcases]
+    kept = lucky or [suitcase for suitcase in accused.suitcases if suitcase in lane.suitcases]
     _, _, traded = check_lane(lane, kept)
     assert traded == pair
     check_medal(lane, "Done")
@@ -302,10 +317,9 @@ def check_example(path, accused, pair):
         return f"#{accused.suitcases.index(suitcase) + 1} {suitcase.owner} ({suitcase.weight} kg)"
 
     before, after = (", ".join(numbered(kept[at]) for at in lane.order(time)) for time in (0, 1))
-    return (
-        f"{lane.method} put {numbered(second)} ahead of {numbered(first)}."
-        f" It does so with just these {len(kept)}:\n  before  {before}\n  after   {after}\n"
-    )
+    passing = f"{numbered(second)} ahead of {numbered(first)}"
+    words = f"was lucky. It puts {passing}, given" if lucky else f"put {passing}. It does so with just"
+    return f"{lane.method} {words} these {len(kept)}:\n  before  {before}\n  after   {after}\n"
 
 
 def luggage(weights):
@@ -319,36 +333,57 @@ def luggage(weights):
     ]
 
 
-def race(suitcases):
+def race(suitcases, luck=False):
     """Returns the report."""
-    arguments = [f"{suitcase.owner}:{suitcase.weight}" for suitcase in suitcases]
+    arguments = [f"{suitcase.owner}:{suitcase.weight}" for suitcase in suitcases] + ["--luck"] * luck
     return subprocess.check_output([os.environ["PROGRAM"], *arguments], text=True)
 
 
-def watch(weights):
-    """Every race goes in the same folder, so an example that's left from the last one is noticed."""
-    print("watching", weights)
+def watch_race(weights, luck):
+    """Returns the lanes' markup, without their verdicts.
+
+    Every race goes in the same folder, so an example that's left from the last one is noticed.
+    """
+    print("watching", weights, "--luck" * luck)
     suitcases = luggage(weights)
-    report = race(suitcases)
+    report = race(suitcases, luck)
     _, _, lanes = read_picture("race/race.svg")
     assert len(lanes) == 5
-    outcomes = [check_lane(lane, suitcases) for lane in lanes]
+    outcomes = [check_lane(lane, suitcases, luck) for lane in lanes]
     ranking = sorted(comparisons + moves for comparisons, moves, _ in outcomes)
     for lane, (comparisons, moves, pair) in zip(lanes, outcomes):
         place = ["1st", "2nd", "3rd", "4th", "5th"][ranking.index(comparisons + moves)]
         check_medal(lane, place)
         has_ties = len(set(weights)) < len(weights)
-        verdict = "reordered" if pair else "kept in order" if has_ties else "none"
+        lucky = lucky_example(lane) if luck and not pair else None
+        kept = "kept by luck" if lucky else "kept in order"
+        verdict = "reordered" if pair else kept if has_ties else "none"
         assert re.search(f"^{place} +{lane.method} +{comparisons} +{moves} +{verdict}$", report, re.M)
 
         example = f"race/{lane.method.split()[0].lower()}-example.svg"
-        assert bool(pair) == (f"{lane.method} put " in report) == os.path.exists(example)
+        assert bool(pair) == (f"{lane.method} put " in report)
+        assert bool(lucky) == (f"{lane.method} was lucky" in report)
+        assert bool(pair or lucky) == os.path.exists(example)
         if pair:
             assert check_example(example, lane, pair) in report
+        if lucky:
+            assert check_example(example, lane, tuple(lucky[:2]), lucky) in report
+
+    for lane in lanes:
+        for verdict in find_all(lane.element, "verdict"):
+            verdict.clear()
+    return [ElementTree.tostring(lane.element) for lane in lanes]
+
+
+def watch(weights):
+    """Nothing in the race but a verdict changes with --luck."""
+    assert watch_race(weights, luck=True) == watch_race(weights, luck=False)
 
 
 def main():
     for weights in [[5], [1, 2], [2, 1], [4, 4], [7.5, 7.5, 0.25], [3] * 6, [1, 2, 3, 4, 5, 6]]:
+        watch(weights)
+    for weights in [[7, 12, 20, 12], [9, 5, 5], [1, 1, 4, 4, 4, 6]]:
         watch(weights)
     watch(list(range(16, 0, -1)))
     generator = random.Random(1)
