@@ -137,7 +137,7 @@ growth.csv is only tested.
 **Proved,** for any luggage that fits in memory:
 - Each method finishes, with all the suitcases on the belt from lightest to heaviest. It never
   reaches for an empty spot, or puts a suitcase on one that's taken.
-- Insertion and merge sort keep equal weights in order, so they're never accused.
+- Insertion and merge sort keep equal weights in order, so they're never accused or called lucky.
 - A comparison is of two different suitcases, is recorded, and says truly whether one is heavier.
 - In the recording, every suitcase has a spot of its own after each step, each step finds its
   suitcases where the earlier ones left them, and a swap's two suitcases take each other's spots.
@@ -149,6 +149,11 @@ growth.csv is only tested.
   comparison has one light, on its two suitcases and within its own beat.
 - A lane is accused if, and only if, two equal weights traded order in it. Its example is a run of the
   same method on some of the same suitcases, in their original order, in which that pair trades too.
+- A lane is called lucky only if it kept equal weights in order, and only with an example: a run of
+  the same method on the suitcases that "Kept by luck" describes, in which the pair does trade. That
+  every lane that should be called lucky is, and only with `--luck`, is only tested.
+- Looking for luck changes no step of any lane's recording. That the places and the picture's
+  movements then stay the same is only tested.
 - Suitcases of the same weight each get a badge number, and one that arrived later gets a higher one.
   That the tags and sentences show those numbers is only tested.
 - A run whose luggage is refused writes and removes no file. Which luggage is refused is only tested.
@@ -167,9 +172,9 @@ than accuse a method without one.
   an operation is seen to start, and that the tags, places, verdicts and examples are true of what's
   played. It needs python3.
 - That all of that can really be seen. test/look.py compares Chromium's pixels with what watch.py
-  expects, at sampled moments of three pictures: each suitcase has to be solid, uncovered, inside its
-  cell and legible, and the counters and lights have to agree. It's skipped if there's no Chromium.
-  No other browser is tested.
+  expects, at sampled moments of four pictures: each suitcase has to be solid, uncovered, inside its
+  cell and legible, and the counters and lights have to agree. Only a lucky verdict may be amber.
+  It's skipped if there's no Chromium. No other browser is tested.
 - That a picture fits the window or scrolls, as it should, and that names in many alphabets are no
   wider than their tags. test/fit.py measures those in Chromium, with the fonts that are installed.
 - That a name that can't be seen is refused. test/blank.py asks Chromium which characters draw nothing.
@@ -177,7 +182,10 @@ than accuse a method without one.
   src/picture.tests reads both back from the pictures, for names that are easily mixed up.
 - That each method is the textbook's, with the same counts of comparisons and moves, and the same
   final order. The proofs alone would let a method look at a weight without counting a comparison.
-- That an example needs at most three suitcases, and is saved before the race that accuses its method.
+- That an example needs at most three suitcases, and is saved before the race that accuses its method
+  or calls it lucky.
+- That selection and quick sort never reorder luggage that has nothing lighter than its heaviest tie.
+  src/reordering.tests tries every arrangement of up to five suitcases, and longer ones at random.
 - That rearranged or made luggage gives the same report and pictures as typing it in that order.
 - That the growth table, file and chart agree with each other and with real races, on linear axes
   that start at zero. test/growth.py reads them all back, for up to 1024 suitcases.

@@ -20,9 +20,12 @@ pub type Lane {
     every pair: Pair { not trades_order(@run, pair) }
   }
   claim if @run.method is :insertion | :merge { @accusation is none }
+  claim if @luck is some(example) { @accusation is none and example.shows_luck_of(@run) }
+  claim if @run.method is :insertion | :merge { @luck is none }
 
 pub fn Lane.new(take run: Run, looks_for_luck: Bool = false) -> Lane {
   claim identical(result.run, old run)
+  claim looks_for_luck or result.luck is none
 
   tallies = running_tallies(run.floor.steps)
   accusation: Example? = if find_trade(run) is some(pair) { reduce(run, pair) } else { none }
@@ -47,6 +50,10 @@ pub fn Race.new(suitcases: [Suitcase], entrants: [Method], looks_for_luck: Bool 
   claim every at, lane in result.lanes {
     lane.run.method == entrants[at] and lane.run.floor.suitcases == suitcases
   }
+
+  // Each lane's run is what its method does with this luggage, whether or not luck is looked for.
+  claim every at, lane in result.lanes { identical(lane.run, entrants[at].run(suitcases)) }
+  claim every lane in result.lanes { looks_for_luck or lane.luck is none }
 
   lanes = entrants.map(method => Lane.new(method.run(suitcases), looks_for_luck))
   Race { suitcases: copy suitcases, markings: mark_all(suitcases), lanes }

@@ -61,12 +61,17 @@ spec fn is_ascending(suitcases: [Size]) -> Bool {
   every at in 1..suitcases.size { suitcases[at - 1] < suitcases[at] }
 }
 
-// The example sorts some of the lane's own suitcases, in their own order and by its own method.
-pub spec fn Example.is_taken_from(self, lane: Run) -> Bool {
-  @run.method == lane.method and is_ascending(@kept) and every at, suitcase in @kept {
+// The example sorts some of the lane's own suitcases, by its own method.
+spec fn Example.is_made_from(self, lane: Run) -> Bool {
+  @run.method == lane.method and every at, suitcase in @kept {
     suitcase < lane.floor.suitcases.size
       and @run.floor.suitcases[at] == lane.floor.suitcases[suitcase]
   }
+}
+
+// And it has them in their own order.
+pub spec fn Example.is_taken_from(self, lane: Run) -> Bool {
+  @is_made_from(lane) and is_ascending(@kept)
 }
 
 // Returns the smallest selection of the lane's suitcases in which this pair still trades order. The
@@ -100,10 +105,76 @@ fn with_bystanders(lane: Run, pair: Pair, kept: [Size], start: Size, more: Size)
   none
 }
 
-// The first two to arrive of the heaviest weight that's shared.
+spec fn is_tie(suitcases: [Suitcase], first: Int, second: Int) -> Bool {
+  0 <= first < second < suitcases.size and suitcases[first].weight == suitcases[second].weight
+}
+
+// The pair is the first two to arrive of the heaviest weight that's shared.
+spec fn is_heaviest_tie(suitcases: [Suitcase], pair: Pair) -> Bool {
+  is_tie(suitcases, pair.first, pair.second)
+    and (every at in 0..pair.second {
+      at == pair.first or suitcases[at].weight != suitcases[pair.first].weight
+    })
+    and every second in 0..suitcases.size {
+      every first in 0..second {
+        if is_tie(suitcases, first, second) {
+          suitcases[first].weight <= suitcases[pair.first].weight
+        }
+      }
+    }
+}
+
+// Of the suitcases outside the pair, this one is the lightest, or the first to arrive of those.
+spec fn is_lightest_other(suitcases: [Suitcase], pair: Pair, other: Size) -> Bool {
+  other < suitcases.size
+    and other != pair.first
+    and other != pair.second
+    and every at, suitcase in suitcases {
+      at == pair.first
+        or at == pair.second
+        or suitcases[other].weight < suitcase.weight
+        or (suitcases[other].weight == suitcase.weight and other <= at)
+    }
+}
+
+// The example begins with the lane's heaviest tie, which is the pair that trades. Except for heap
+// sort, the lightest of the others follows.
+pub spec fn Example.shows_luck_of(self, lane: Run) -> Bool {
+  @is_made_from(lane)
+    and @pair == Pair { first: 0, second: 1 }
+    and is_heaviest_tie(lane.floor.suitcases, @lane_pair())
+    and if lane.method is :heap {
+      @kept.size == 2
+    } else {
+      @kept.size == 3 and is_lightest_other(lane.floor.suitcases, @lane_pair(), @kept[2])
+    }
+}
+
 fn heaviest_tie(suitcases: [Suitcase]) -> Pair? {
+  claim if result is some(pair) { is_heaviest_tie(suitcases, pair) }
+
   var tie: Pair? = none, first_weighing = Map<Int, Size>()
   for second, suitcase in suitcases {
+    invariant every grams, at in first_weighing {
+      at < second and suitcases[at].weight.units == grams
+    }
+
+    invariant every at in 0..second {
+      first_weighing.get(suitcases[at].weight.units) is some(earliest) and earliest <= at
+    }
+
+    invariant every later in 0..second {
+      every earlier in 0..later {
+        if is_tie(suitcases, earlier, later) {
+          tie is some(pair)
+            and pair.first < second
+            and suitcases[earlier].weight <= suitcases[pair.first].weight
+        }
+      }
+    }
+
+    invariant if tie is some(pair) { is_heaviest_tie(suitcases[..second], pair) }
+
     first = first_weighing.get_or_insert(suitcase.weight.units, second)
     if first == second { continue }
     if tie is some(pair) and suitcases[pair.first].weight >= suitcase.weight { continue }
@@ -113,10 +184,17 @@ fn heaviest_tie(suitcases: [Suitcase]) -> Pair? {
   tie
 }
 
-// The first of the lightest suitcases outside the pair.
 fn lightest_other(suitcases: [Suitcase], pair: Pair) -> Size? {
+  claim if result is some(other) { is_lightest_other(suitcases, pair, other) }
+
   var lightest: Size? = none
   for at, suitcase in suitcases {
+    invariant if lightest is some(other) {
+      is_lightest_other(suitcases[..at], pair, other)
+    } else {
+      every done in 0..at { done == pair.first or done == pair.second }
+    }
+
     if at == pair.first or at == pair.second { continue }
     if lightest is some(other) and suitcases[other].weight <= suitcase.weight { continue }
     lightest = at
@@ -129,6 +207,9 @@ fn lightest_other(suitcases: [Suitcase], pair: Pair) -> Size? {
 // Selection and quick sort only do that for a suitcase that's lighter than the pair. If the luggage
 // has none, they'd keep it in order however it was arranged, so there's no example and no luck.
 pub fn find_luck(lane: Run) -> Example? {
+  claim if result is some(example) { example.shows_luck_of(lane) }
+  claim if lane.method is :insertion | :merge { result is none }
+
   suitcases = lane.floor.suitcases
   pair = try heaviest_tie(suitcases)
   match lane.method {
