@@ -137,7 +137,7 @@ growth.csv is only tested.
 **Proved,** for any luggage that fits in memory:
 - Each method finishes, with all the suitcases on the belt from lightest to heaviest. It never
   reaches for an empty spot, or puts a suitcase on one that's taken.
-- Insertion and merge sort keep equal weights in order, so they're never accused or called lucky.
+- Insertion and merge sort keep equal weights in order, so they're never called "reordered" or lucky.
 - A comparison is of two different suitcases, is recorded, and says truly whether one is heavier.
 - In the recording, every suitcase has a spot of its own after each step, each step finds its
   suitcases where the earlier ones left them, and a swap's two suitcases take each other's spots.
@@ -147,8 +147,9 @@ growth.csv is only tested.
 - At every moment of the timeline, the counters equal the recorded comparisons and moves whose steps
   have begun. That a suitcase sets off just as its step begins is only tested. Each recorded
   comparison has one light, on its two suitcases and within its own beat.
-- A lane is accused if, and only if, two equal weights traded order in it. Its example is a run of the
-  same method on some of the same suitcases, in their original order, in which that pair trades too.
+- A lane is called "reordered" if, and only if, two equal weights traded order in it. Its example is a
+  run of the same method on some of the same suitcases, in their original order, in which that pair
+  trades too.
 - A lane is called lucky only if it kept equal weights in order, and only with an example: a run of
   the same method on the suitcases that "Kept by luck" describes, in which the pair does trade. That
   every lane that should be called lucky is, and only with `--luck`, is only tested.
@@ -163,8 +164,9 @@ growth.csv is only tested.
 - Each growth count is of the steps that its method records on the bags of that row's size, order and
   seed. Which rows there are, and that `--make` races those same bags, are only tested.
 
-**Checked on every run:** that the search for an example finds one. The command would crash rather
-than accuse a method without one.
+**Checked on every run:** that the search for a reordered lane's example finds one. The command would
+crash rather than accuse a method without one. A lucky example is run to see that its pair trades, and
+if it doesn't, the lane isn't called lucky.
 
 **Only tested:**
 - That the SVG and the report show the timeline faithfully. test/watch.py plays the saved SVGs' markup.
