@@ -130,15 +130,17 @@ folder, and are saved as pictures are. `--growth` leaves a race's files alone, a
 ## What's proved and what's tested
 
 The methods make a *recording* of their steps. That's set out as a *timeline*, which says which cell
-of a grid each suitcase is in, and when. The timeline is then written as SVG. The proofs stop at the
-timeline, the badge numbers and the growth counts, so all that's on the screen, in the report or in
-growth.csv is only tested.
+of a grid each suitcase is in, and when. The timeline is then written as SVG.
+
+The proofs stop at the timeline, the badge numbers and the growth counts, so all that's on the screen,
+in the report or in growth.csv is only tested. So is handing your luggage and options to the proved code.
 
 **Proved,** for any luggage that fits in memory:
 - Each method finishes, with all the suitcases on the belt from lightest to heaviest. It never
   reaches for an empty spot, or puts a suitcase on one that's taken.
 - Insertion and merge sort keep equal weights in order, so they're never called "reordered" or lucky.
 - A comparison is of two different suitcases, is recorded, and says truly whether one is heavier.
+  That a method never looks at a weight without a comparison is only tested.
 - In the recording, every suitcase has a spot of its own after each step, each step finds its
   suitcases where the earlier ones left them, and a swap's two suitcases take each other's spots.
 - In the timeline, each suitcase has one journey. It never jumps, never leaves its lane's floor, and
@@ -150,23 +152,21 @@ growth.csv is only tested.
 - A lane is called "reordered" if, and only if, two equal weights traded order in it. Its example is a
   run of the same method on some of the same suitcases, in their original order, in which that pair
   trades too.
-- A lane is called lucky only if it kept equal weights in order, and only with an example: a run of
-  the same method on the suitcases that "Kept by luck" describes, in which the pair does trade. That
-  every lane that should be called lucky is, and only with `--luck`, is only tested.
-- Looking for luck changes no step of any lane's recording. That the places and the picture's
-  movements then stay the same is only tested.
+- A lane is called lucky only if it kept equal weights in order. Its example is a run of the same
+  method on the suitcases that "Kept by luck" describes. That no lucky lane is missed is only tested.
+- Looking for luck changes no step of any lane's recording.
 - Suitcases of the same weight each get a badge number, and one that arrived later gets a higher one.
-  That the tags and sentences show those numbers is only tested.
-- A run whose luggage is refused writes and removes no file. Which luggage is refused is only tested.
+- A run that refuses its luggage, with exit code 2, writes and removes no file.
 - Rearranging never loses, repeats or alters a suitcase. Sorted is lightest first and reversed is
-  heaviest first, and both keep equal weights in the order given. Which shuffle a seed picks, and that
-  the race then starts from the new order, are only tested.
-- Each growth count is of the steps that its method records on the bags of that row's size, order and
-  seed. Which rows there are, and that `--make` races those same bags, are only tested.
+  heaviest first, and both keep equal weights in the order given. Which shuffle a seed picks is only
+  tested.
+- Each growth count is of the steps that its method records on the bags that were made for that row.
+  Making the bags is only tested: that a row for N gets N bags, and the same ones as `--make N`.
 
-**Checked on every run:** that the search for a reordered lane's example finds one. The command would
-crash rather than accuse a method without one. A lucky example is run to see that its pair trades, and
-if it doesn't, the lane isn't called lucky.
+**Checked on every run:**
+- That a reordered lane's example is found. The command would crash rather than accuse a method
+  without one.
+- That the pair in a lucky example really trades order. If it doesn't, the lane isn't called lucky.
 
 **Only tested:**
 - That the SVG and the report show the timeline faithfully. test/watch.py plays the saved SVGs' markup.
@@ -183,17 +183,18 @@ if it doesn't, the lane isn't called lucky.
 - That names get the right tags, and that a sentence never calls two suitcases the same thing.
   src/picture.tests reads both back from the pictures, for names that are easily mixed up.
 - That each method is the textbook's, with the same counts of comparisons and moves, and the same
-  final order. The proofs alone would let a method look at a weight without counting a comparison.
+  final order.
 - That an example needs at most three suitcases, and is saved before the race that accuses its method
   or calls it lucky.
 - That selection and quick sort never reorder luggage that has nothing lighter than its heaviest tie.
   src/reordering.tests tries every arrangement of up to five suitcases, and longer ones at random.
 - That rearranged or made luggage gives the same report and pictures as typing it in that order.
-- That the growth table, file and chart agree with each other and with real races, on linear axes
-  that start at zero. test/growth.py reads them all back, for up to 1024 suitcases.
+- That the growth table, file and chart have the right rows, and agree with each other and with real
+  races, on linear axes that start at zero. test/growth.py reads them back, for up to 1024 suitcases.
 - That the chart fits the window, that no label overlaps another or is cut off, and that every line
   shows its color. test/chart.py looks at those in Chromium.
 - That two runs into one folder don't mix their pictures or growth files, and that a race and
   `--growth` leave each other's files alone.
 - That an interrupted run leaves each file old or new, and that running it again mends the folder.
-- Reading the luggage and the options.
+- That `--luck` changes no place, and no movement in the picture.
+- Reading the luggage and the options, and which of them are refused.
