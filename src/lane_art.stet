@@ -54,7 +54,7 @@ fn holding_area(layout: Layout) -> Html {
 
 // At the finish, lights up the two suitcases that the method is accused over.
 fn traded_pair(lane: Lane, layout: Layout, playback: Playback) -> Html {
-  example = lane.accusation else return ""
+  :reordered(example) = lane.verdict else return ""
   pair = example.lane_pair()
   lights: List<Html> = [pair.first, pair.second].map(suitcase => {
     corner = layout.corner(cell_of(lane.run.floor.spots[suitcase]))

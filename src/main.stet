@@ -95,7 +95,7 @@ fn save_pictures(race: Race, folder: Path, pace: Pace) -> List<Path> {
   _lock = io.lock("{folder}/")
   var saved = List<Path>(), accused = List<Method>()
   for lane in race.lanes {
-    example = lane.accusation else lane.luck else continue
+    example = lane.verdict.example() else continue
     path = example_path(folder, lane.run.method)
     io.save(path, picture.of_example(race, example, pace))
     saved.push(path)
@@ -139,8 +139,7 @@ fn show_race(options: Options, folder: Path) {
 
     print(report.scoreboard(race))
     for lane in race.lanes {
-      if lane.accusation is some(example) { print("\n{report.accusation(example)}") }
-      if lane.luck is some(example) { print("\n{report.luck(example)}") }
+      if report.explanation(lane) is some(explanation) { print("\n{explanation}") }
     }
 
     print("\n")

@@ -55,25 +55,24 @@ fn track(lane: Lane, playback: Playback) -> Html {
     """
 }
 
+// The amber isn't in the style sheet, since that would change the files of runs without --luck.
 fn verdict(race: Race, lane: Lane) -> Html {
-  // The amber isn't in the style sheet, since that would change the files of runs without --luck.
-  if lane.luck is not none {
-    return """
+  match lane.verdict {
+    :no_ties => ""
+    :kept_in_order =>
+      "<text class='verdict kept' x='112' y='150'>Equal weights kept in order</text>"
+    :kept_by_luck(_) => """
       <text class="verdict lucky" x="112" y="150" style="fill: #ffb020">Equal weights kept by luck</text>
       """
+    :reordered(example) => {
+      (first, second) = race.names(example.lane_pair())
+      passed = "{second} passed {first}"
+      """
+        <text class="verdict reordered" x="112" y="150">Equal weights reordered</text>
+        {fitted_text(passed, "detail", 112, 172, 8, 190)}
+        """
+    }
   }
-
-  example = lane.accusation else {
-    if not race.has_ties() { return "" }
-    return "<text class='verdict kept' x='112' y='150'>Equal weights kept in order</text>"
-  }
-
-  (first, second) = race.names(example.lane_pair())
-  passed = "{second} passed {first}"
-  """
-    <text class="verdict reordered" x="112" y="150">Equal weights reordered</text>
-    {fitted_text(passed, "detail", 112, 172, 8, 190)}
-    """
 }
 
 // The lane's progress, and once it's done, its place and what became of equal weights.

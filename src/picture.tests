@@ -82,14 +82,14 @@ fn expect_told_apart(owned: [(Owner, Int)], method: Method) {
   expect drawn.map(suitcase => suitcase.tag) == names.map(name => expected_tag(name, names))
 
   lane = race.lanes[0]
-  example = lane.accusation else lane.luck else return
+  example = lane.verdict.example() else return
   example_svg = of_example(race, example, pace)
   expect drawn_suitcases(example_svg) == example.kept.map(suitcase => drawn[suitcase])
 
   pair = example.lane_pair()
   first = called(drawn[pair.first], drawn[pair.second], drawn)
   second = called(drawn[pair.second], drawn[pair.first], drawn)
-  if lane.luck is none {
+  if lane.verdict is :reordered(_) {
     expect words(race_svg, "detail") == "{second} passed {first}"
   } else {
     expect words(race_svg, "detail") is none

@@ -2,35 +2,48 @@
 import ./luggage { Suitcase }
 import ./markings { Marking, mark_all }
 import ./methods { Method, Run }
-import ./reordering { Example, Pair, find_luck, find_trade, reduce, trades_order }
+import ./reordering { Example, Pair, find_luck, find_trade, heaviest_tie, reduce, trades_order }
 import ./tally { Tally, running_tallies }
+
+// What became of equal weights in a lane.
+pub type Verdict = no_ties | kept_in_order | kept_by_luck(Example) | reordered(Example)
+
+pub fn Verdict.example(self) -> read Example? {
+  match self {
+    :kept_by_luck(example) | :reordered(example) => example
+    :no_ties | :kept_in_order => none
+  }
+}
 
 pub type Lane {
   pub readonly run: Run,
   pub readonly tallies: List<Tally>,  // before each step, and then at the finish
-  pub readonly accusation: Example?,  // that the method reordered equal weights
-  pub readonly luck: Example?,        // that it kept them in order only by luck
+  pub readonly verdict: Verdict,
 }
   claim @tallies.size == @run.floor.steps.size + 1
   claim every done, tally in @tallies { tally.matches(@run.floor.steps[..done]) }
-  claim if @accusation is some(example) {
+  claim if @verdict is :reordered(example) {
     example.is_taken_from(@run) and trades_order(@run, example.lane_pair())
-  }
-  claim if @accusation is none {
+  } else {
     every pair: Pair { not trades_order(@run, pair) }
   }
-  claim if @run.method is :insertion | :merge { @accusation is none }
-  claim if @luck is some(example) { @accusation is none and example.shows_luck_of(@run) }
-  claim if @run.method is :insertion | :merge { @luck is none }
+  claim if @verdict is :kept_by_luck(example) { example.shows_luck_of(@run) }
+  claim if @run.method is :insertion | :merge { @verdict is :no_ties | :kept_in_order }
 
 pub fn Lane.new(take run: Run, looks_for_luck: Bool = false) -> Lane {
   claim identical(result.run, old run)
-  claim looks_for_luck or result.luck is none
+  claim looks_for_luck or result.verdict is not :kept_by_luck(_)
 
   tallies = running_tallies(run.floor.steps)
-  accusation: Example? = if find_trade(run) is some(pair) { reduce(run, pair) } else { none }
-  luck: Example? = if looks_for_luck and accusation is none { find_luck(run) } else { none }
-  Lane { run, tallies, accusation, luck }
+  verdict = judge(run, looks_for_luck)
+  Lane { run, tallies, verdict }
+}
+
+fn judge(run: Run, looks_for_luck: Bool) -> Verdict {
+  if find_trade(run) is some(pair) { return :reordered(reduce(run, pair)) }
+  if heaviest_tie(run.floor.suitcases) is none { return :no_ties }
+  if looks_for_luck and find_luck(run) is some(example) { return :kept_by_luck(example) }
+  :kept_in_order
 }
 
 pub fn Lane.total(self) -> Tally {
@@ -53,7 +66,7 @@ pub fn Race.new(suitcases: [Suitcase], entrants: [Method], looks_for_luck: Bool 
 
   // Each lane's run is what its method does with this luggage, whether or not luck is looked for.
   claim every at, lane in result.lanes { identical(lane.run, entrants[at].run(suitcases)) }
-  claim every lane in result.lanes { looks_for_luck or lane.luck is none }
+  claim every lane in result.lanes { looks_for_luck or lane.verdict is not :kept_by_luck(_) }
 
   lanes = entrants.map(method => Lane.new(method.run(suitcases), looks_for_luck))
   Race { suitcases: copy suitcases, markings: mark_all(suitcases), lanes }

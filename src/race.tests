@@ -22,6 +22,7 @@ test "luck changes no step or place" (weights: List<SmallWeight>) {
   lucky = Race.new(suitcases, Method.all, looks_for_luck: true)
   for at, lane in lucky.lanes {
     expect lane.run.floor.steps == plain.lanes[at].run.floor.steps
-    expect lucky.place(lane) == plain.place(plain.lanes[at]) and plain.lanes[at].luck is none
+    expect lucky.place(lane) == plain.place(plain.lanes[at])
+    expect plain.lanes[at].verdict is not :kept_by_luck(_)
   }
 }

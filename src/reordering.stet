@@ -150,7 +150,7 @@ pub spec fn Example.shows_luck_of(self, lane: Run) -> Bool {
     }
 }
 
-fn heaviest_tie(suitcases: [Suitcase]) -> Pair? {
+pub fn heaviest_tie(suitcases: [Suitcase]) -> Pair? {
   claim if result is some(pair) { is_heaviest_tie(suitcases, pair) }
 
   var tie: Pair? = none, first_weighing = Map<Int, Size>()

@@ -6,15 +6,12 @@ import ./race { Lane, Race }
 import ./reordering { Example }
 
 // A lane that kept the order proves nothing about other luggage, so it isn't called stable.
-fn verdict(race: Race, lane: Lane) -> Str {
-  if lane.accusation is not none {
-    "reordered"
-  } else if lane.luck is not none {
-    "kept by luck"
-  } else if race.has_ties() {
-    "kept in order"
-  } else {
-    "none"
+fn verdict(lane: Lane) -> Str {
+  match lane.verdict {
+    :no_ties => "none"
+    :kept_in_order => "kept in order"
+    :kept_by_luck(_) => "kept by luck"
+    :reordered(_) => "reordered"
   }
 }
 
@@ -27,7 +24,7 @@ pub fn scoreboard(race: Race) -> Text {
       lane.run.method.title,
       "{total.comparisons}",
       "{total.moves}",
-      verdict(race, lane),
+      verdict(lane),
     ])
   }
 
@@ -50,7 +47,7 @@ fn before_and_after(example: Example) -> Text {
   "  before  {before.join(", ")}\n  after   {after.join(", ")}\n"
 }
 
-pub fn accusation(example: Example) -> Text {
+fn accusation(example: Example) -> Text {
   (title, count) = (example.run.method.title, example.kept.size)
   """
     {title} put {passing(example)}. It does so with just these {count}:
@@ -58,12 +55,21 @@ pub fn accusation(example: Example) -> Text {
     """
 }
 
-pub fn luck(example: Example) -> Text {
+fn luck(example: Example) -> Text {
   (title, count) = (example.run.method.title, example.kept.size)
   """
     {title} was lucky. It puts {passing(example)}, given these {count}:
     {before_and_after(example)}
     """
+}
+
+// What's said of a lane's verdict below the scoreboard.
+pub fn explanation(lane: Lane) -> Text? {
+  match lane.verdict {
+    :no_ties | :kept_in_order => none
+    :kept_by_luck(example) => luck(example)
+    :reordered(example) => accusation(example)
+  }
 }
 
 fn spot_name(spot: Spot) -> Text { "{spot.area.name} {spot.column + 1}" }
