@@ -795,3 +795,36 @@ test "a race isn't saved unless the examples for its lucky lanes were" with scen
     expect read_file("race/race.svg") is none
   })
 }
+
+test "--luck says that a lane wasn't tested if nothing is lighter than the tie" with scenarios {
+  with_tool(() => {
+    expect run_command("-f class.csv").exit_code == 0
+    expect run_command("Ana:5 Cy:5 Ben:9 Di:12 Ed:20 --luck") == CommandResult {
+      stdout: """
+        Place  Method          Comparisons  Moves  Equal weights
+        1st    Insertion sort            4      0  kept in order
+        2nd    Selection sort           10      0  not tested
+        4th    Merge sort                5     24  kept in order
+        5th    Heap sort                12     18  reordered
+        2nd    Quick sort               10      0  not tested
+
+        Selection sort was not tested: no suitcase is lighter than the tie at 5 kg.
+
+        Heap sort put #2 Cy (5 kg) ahead of #1 Ana (5 kg). It does so with just these 2:
+          before  #1 Ana (5 kg), #2 Cy (5 kg)
+          after   #2 Cy (5 kg), #1 Ana (5 kg)
+
+        Quick sort was not tested: no suitcase is lighter than the tie at 5 kg.
+
+        Saved race/race.svg
+        Saved race/heap-example.svg
+
+        """,
+    }
+
+    expect saved("race/race.svg").count(">Equal weights not tested<") == 2
+    expect saved("race/race.svg").count(">Equal weights kept in order<") == 2
+    expect saved("race/race.svg").count("class='traded'") == 2  // heap sort's pair
+    expect ["selection", "quick"].all(method => read_file("race/{method}-example.svg") is none)
+  })
+}
