@@ -34,6 +34,11 @@ pub fn Lane.new(take run: Run, looks_for_luck: Bool = false) -> Lane {
   claim identical(result.run, old run)
   claim looks_for_luck or result.verdict is not :kept_by_luck(_)
 
+  // With --luck, no method that can reorder equal weights looks stable.
+  claim if looks_for_luck and result.verdict is :kept_in_order {
+    result.run.method is :insertion | :merge
+  }
+
   tallies = running_tallies(run.floor.steps)
   verdict = judge(run, looks_for_luck)
   Lane { run, tallies, verdict }
@@ -67,6 +72,9 @@ pub fn Race.new(suitcases: [Suitcase], entrants: [Method], looks_for_luck: Bool 
   // Each lane's run is what its method does with this luggage, whether or not luck is looked for.
   claim every at, lane in result.lanes { identical(lane.run, entrants[at].run(suitcases)) }
   claim every lane in result.lanes { looks_for_luck or lane.verdict is not :kept_by_luck(_) }
+  claim every lane in result.lanes {
+    if looks_for_luck and lane.verdict is :kept_in_order { lane.run.method is :insertion | :merge }
+  }
 
   lanes = entrants.map(method => Lane.new(method.run(suitcases), looks_for_luck))
   Race { suitcases: copy suitcases, markings: mark_all(suitcases), lanes }
