@@ -1,11 +1,7 @@
 # Notes
 
 ## Open questions
-- **Is selection or quick sort lucky when no suitcase is lighter than the shared weight,** as in
-  `Ana:5 Cy:5 Ben:9 --luck`? Here it isn't, and the lane stays "kept in order", with no example. The
-  ticket would call it lucky, but its example wouldn't reorder anything, which breaks rule 3. Nor
-  would any other: those two methods keep such a tie in order however the suitcases are arranged.
-  Adding one lighter suitcase to the lesson shows them up.
+None.
 
 ## Rules that must always hold
 1. Every suitcase is visible exactly once in each lane, at all times. From the start to the
@@ -25,6 +21,9 @@
     of giving the luggage in its new order.
 11. `--luck` changes no count, place or movement in the race.
 12. Insertion and merge sort are never called lucky.
+13. With `--luck`, only insertion and merge sort are ever said to have "kept in order".
+14. A lane is "not tested" only if no arrangement of my suitcases would make its method reorder equal
+    weights.
 
 ## Other rules
 - A picture waits 3 beats before the start and 10 after the last finish. Unless `--once` is given,
@@ -40,6 +39,7 @@
 - With `--luck`, a selection, heap or quick sort lane that kept equal weights in order is "kept by
   luck", in amber, and nothing in that lane lights up pink. Its example is the first two to arrive of
   the heaviest shared weight and then, except for heap sort, the first of the lightest of the others.
+  But if the only shared weight is the lightest, selection and quick sort are "not tested" instead.
 - A lucky lane's example is reported, drawn, saved and removed like any other. In its own picture the
   pair does trade order, so there it's "reordered", and pink.
 - A weight must be above 0. One with more than 3 decimals is refused, since rounding could make a tie.

@@ -99,8 +99,13 @@ The example is the first two to arrive of the heaviest weight that's shared and 
 sort, the lightest of the others, or the first to arrive of those.
 
 **Give a suitcase that's lighter than the tie.** With none, as in `Ben:9 Ana:5 Cy:5`, selection and quick
-sort keep the order however your suitcases are arranged. No example could show them up, so they still
-say "kept in order". Heap sort needs only the pair.
+sort keep the order however your suitcases are arranged. No example could show them up, so with `--luck`
+their lanes say "Equal weights not tested" in gray, and nothing there lights up pink. The scoreboard
+says "not tested", and in place of an example the report has
+
+    Selection sort was not tested: no suitcase is lighter than the tie at 5 kg.
+
+Heap sort needs only the pair.
 
 ## How the work grows
 
@@ -154,6 +159,8 @@ in the report or in growth.csv is only tested. So is handing your luggage and op
   trades too.
 - A lane is called lucky only if it kept equal weights in order. Its example is a run of the same
   method on the suitcases that "Kept by luck" describes. That no lucky lane is missed is only tested.
+- With `--luck`, only insertion and merge sort get the verdict "kept in order". Without it, no lane is
+  called lucky or "not tested".
 - Looking for luck changes no step of any lane's recording.
 - Suitcases of the same weight each get a badge number, and one that arrived later gets a higher one.
 - A run that refuses its luggage, with exit code 2, writes and removes no file.
@@ -175,8 +182,8 @@ in the report or in growth.csv is only tested. So is handing your luggage and op
   played. It needs python3.
 - That all of that can really be seen. test/look.py compares Chromium's pixels with what watch.py
   expects, at sampled moments of four pictures: each suitcase has to be solid, uncovered, inside its
-  cell and legible, and the counters and lights have to agree. Only a lucky verdict may be amber.
-  It's skipped if there's no Chromium. No other browser is tested.
+  cell and legible, and the counters and lights have to agree. Only a lucky verdict may be amber,
+  and only an untested one gray. It's skipped if there's no Chromium. No other browser is tested.
 - That a picture fits the window or scrolls, as it should, and that names in many alphabets are no
   wider than their tags. test/fit.py measures those in Chromium, with the fonts that are installed.
 - That a name that can't be seen is refused. test/blank.py asks Chromium which characters draw nothing.

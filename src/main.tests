@@ -744,30 +744,47 @@ test "no lane is lucky if there are no equal weights" with scenarios {
   })
 }
 
-test "--luck changes nothing if no lane is lucky" with scenarios {
+test "--luck changes nothing if no lane is lucky or untested" with scenarios {
   // The first has no ties, and the second is reordered. Nothing in the rest is lighter than the
   // tie.
   luggage = each(
     "--make 4",
     "-f class.csv",
-    "Ana:5 Cy:5",
-    "Ana:5 Cy:5 Di:5",
-    "Ben:9 Ana:5 Cy:5 -m selection -m quick",
+    "Ana:5 Cy:5 -m insertion -m merge -m heap",
+    "Ana:5 Cy:5 Di:5 -m insertion -m merge -m heap",
+    "Ben:9 Ana:5 Cy:5 -m insertion -m merge",
   )
   expect_same_race(luggage, "{luggage} --luck")
+}
+
+test "a lane is only called untested with --luck" with scenarios {
+  luggage = each("Ana:5 Cy:5", "Ana:5 Cy:5 Di:5", "Ben:9 Ana:5 Cy:5")
+  (method, title) = each(("selection", "Selection sort"), ("quick", "Quick sort"))
+  with_tool(() => {
+    plain = run_command("{luggage} -m {method}").stdout
+    expect plain.ends_with(" kept in order\n\nSaved race/race.svg\n")
+
+    why = "{title} was not tested: no suitcase is lighter than the tie at 5 kg."
+    expect run_command("{luggage} -m {method} --luck").stdout
+      == plain.replace("kept in order", "not tested\n\n{why}")
+  })
 }
 
 test "heap sort can be lucky where selection and quick sort can't" with scenarios {
   with_tool(() => {
     expect run_command("Ben:9 Ana:5 Cy:5 --luck -m selection -m heap -m quick").stdout == """
       Place  Method          Comparisons  Moves  Equal weights
-      2nd    Selection sort            3      4  kept in order
+      2nd    Selection sort            3      4  not tested
       2nd    Heap sort                 3      4  kept by luck
-      1st    Quick sort                2      4  kept in order
+      1st    Quick sort                2      4  not tested
+
+      Selection sort was not tested: no suitcase is lighter than the tie at 5 kg.
 
       Heap sort was lucky. It puts #3 Cy (5 kg) ahead of #2 Ana (5 kg), given these 2:
         before  #2 Ana (5 kg), #3 Cy (5 kg)
         after   #3 Cy (5 kg), #2 Ana (5 kg)
+
+      Quick sort was not tested: no suitcase is lighter than the tie at 5 kg.
 
       Saved race/race.svg
       Saved race/heap-example.svg

@@ -55,7 +55,8 @@ fn track(lane: Lane, playback: Playback) -> Html {
     """
 }
 
-// The amber isn't in the style sheet, since that would change the files of runs without --luck.
+// The amber and the gray aren't in the style sheet, since that would change the files of runs
+// without --luck.
 fn verdict(race: Race, lane: Lane) -> Html {
   match lane.verdict {
     :no_ties => ""
@@ -63,6 +64,9 @@ fn verdict(race: Race, lane: Lane) -> Html {
       "<text class='verdict kept' x='112' y='150'>Equal weights kept in order</text>"
     :kept_by_luck(_) => """
       <text class="verdict lucky" x="112" y="150" style="fill: #ffb020">Equal weights kept by luck</text>
+      """
+    :not_tested(_) => """
+      <text class="verdict untested" x="112" y="150" style="fill: #b4b4b4">Equal weights not tested</text>
       """
     :reordered(example) => {
       (first, second) = race.names(example.lane_pair())

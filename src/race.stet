@@ -6,12 +6,17 @@ import ./reordering { Example, Pair, find_luck, find_trade, heaviest_tie, reduce
 import ./tally { Tally, running_tallies }
 
 // What became of equal weights in a lane.
-pub type Verdict = no_ties | kept_in_order | kept_by_luck(Example) | reordered(Example)
+pub type Verdict =
+  | no_ties
+  | kept_in_order
+  | kept_by_luck(Example)
+  | not_tested(Pair)  // no suitcase is lighter than this tie, so the method couldn't reorder it
+  | reordered(Example)
 
 pub fn Verdict.example(self) -> read Example? {
   match self {
     :kept_by_luck(example) | :reordered(example) => example
-    :no_ties | :kept_in_order => none
+    :no_ties | :kept_in_order | :not_tested(_) => none
   }
 }
 
@@ -32,7 +37,7 @@ pub type Lane {
 
 pub fn Lane.new(take run: Run, looks_for_luck: Bool = false) -> Lane {
   claim identical(result.run, old run)
-  claim looks_for_luck or result.verdict is not :kept_by_luck(_)
+  claim looks_for_luck or result.verdict is not :kept_by_luck(_) | :not_tested(_)
 
   // With --luck, no method that can reorder equal weights looks stable.
   claim if looks_for_luck and result.verdict is :kept_in_order {
@@ -46,9 +51,9 @@ pub fn Lane.new(take run: Run, looks_for_luck: Bool = false) -> Lane {
 
 fn judge(run: Run, looks_for_luck: Bool) -> Verdict {
   if find_trade(run) is some(pair) { return :reordered(reduce(run, pair)) }
-  if heaviest_tie(run.floor.suitcases) is none { return :no_ties }
-  if looks_for_luck and find_luck(run) is some(example) { return :kept_by_luck(example) }
-  :kept_in_order
+  tie = heaviest_tie(run.floor.suitcases) else return :no_ties
+  if not looks_for_luck or run.method is :insertion | :merge { return :kept_in_order }
+  if find_luck(run) is some(example) { :kept_by_luck(example) } else { :not_tested(tie) }
 }
 
 pub fn Lane.total(self) -> Tally {
@@ -71,7 +76,10 @@ pub fn Race.new(suitcases: [Suitcase], entrants: [Method], looks_for_luck: Bool 
 
   // Each lane's run is what its method does with this luggage, whether or not luck is looked for.
   claim every at, lane in result.lanes { identical(lane.run, entrants[at].run(suitcases)) }
-  claim every lane in result.lanes { looks_for_luck or lane.verdict is not :kept_by_luck(_) }
+  claim every lane in result.lanes {
+    looks_for_luck or lane.verdict is not :kept_by_luck(_) | :not_tested(_)
+  }
+
   claim every lane in result.lanes {
     if looks_for_luck and lane.verdict is :kept_in_order { lane.run.method is :insertion | :merge }
   }

@@ -23,6 +23,6 @@ test "luck changes no step or place" (weights: List<SmallWeight>) {
   for at, lane in lucky.lanes {
     expect lane.run.floor.steps == plain.lanes[at].run.floor.steps
     expect lucky.place(lane) == plain.place(plain.lanes[at])
-    expect plain.lanes[at].verdict is not :kept_by_luck(_)
+    expect plain.lanes[at].verdict is not :kept_by_luck(_) | :not_tested(_)
   }
 }

@@ -3,7 +3,7 @@ import unicode
 import ./floor { Spot }
 import ./growth { Growth }
 import ./race { Lane, Race }
-import ./reordering { Example }
+import ./reordering { Example, Pair }
 
 // A lane that kept the order proves nothing about other luggage, so it isn't called stable.
 fn verdict(lane: Lane) -> Str {
@@ -11,6 +11,7 @@ fn verdict(lane: Lane) -> Str {
     :no_ties => "none"
     :kept_in_order => "kept in order"
     :kept_by_luck(_) => "kept by luck"
+    :not_tested(_) => "not tested"
     :reordered(_) => "reordered"
   }
 }
@@ -63,11 +64,17 @@ fn luck(example: Example) -> Text {
     """
 }
 
+fn untested(lane: Lane, tie: Pair) -> Text {
+  (title, kilograms) = (lane.run.method.title, lane.run.floor.suitcases[tie.first].kilograms())
+  "{title} was not tested: no suitcase is lighter than the tie at {kilograms} kg.\n"
+}
+
 // What's said of a lane's verdict below the scoreboard.
 pub fn explanation(lane: Lane) -> Text? {
   match lane.verdict {
     :no_ties | :kept_in_order => none
     :kept_by_luck(example) => luck(example)
+    :not_tested(tie) => untested(lane, tie)
     :reordered(example) => accusation(example)
   }
 }

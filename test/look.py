@@ -74,26 +74,28 @@ def check_picture(tab, path, stride=1, lap=0):
             check_lane(each, lane, time)
 
 
-def check_amber(tab):
-    """In the picture that's open, only the lucky verdicts are amber, and they stay off the belt."""
+def check_colors(tab, lucky, untested):
+    """In the picture that's open, only the lucky verdicts are amber and only the untested are gray.
+
+    They all stay off the belt.
+    """
     verdicts = tab.run("""
         all(picture, ".lane").map((lane) => {
           const verdict = boxOf(lane.querySelector(".verdict"));
-          const isAmber = (at) => {
-            const [red, green, blue] = shots.whole.data.slice(at, at + 3);
-            return red > 230 && 150 < green && green < 195 && blue < 60;
-          };
+          const count = (is) => countPixels(verdict, (at) => is(...shots.whole.data.slice(at, at + 3)));
           return {
             words: lane.querySelector(".verdict").textContent,
-            amber: countPixels(verdict, isAmber),
+            amber: count((red, green, blue) => red > 230 && 150 < green && green < 195 && blue < 60),
+            gray: count((...rgb) => Math.min(...rgb) > 160 && Math.max(...rgb) < 185),
             fits: boxOf(lane.querySelector(".belt")).right < verdict.left
               && verdict.right < boxOf(lane.querySelector(".card")).right,
           };
         })""")
-    assert sum("luck" in each["words"] for each in verdicts) == 3, verdicts
-    for each in verdicts:
-        assert each["fits"], each
-        assert each["amber"] > 100 if "luck" in each["words"] else each["amber"] == 0, each
+    assert all(each["fits"] for each in verdicts), verdicts
+    for words, color, count in [("luck", "amber", lucky), ("not tested", "gray", untested)]:
+        assert sum(words in each["words"] for each in verdicts) == count, verdicts
+        for each in verdicts:
+            assert each[color] > 100 if words in each["words"] else each[color] == 0, each
 
 
 def main():
@@ -112,7 +114,11 @@ def main():
 
         watch.race(watch.luggage([7, 12, 20, 12]), luck=True)
         check_picture(tab, "race/race.svg", stride=100)
-        check_amber(tab)
+        check_colors(tab, lucky=3, untested=0)
+
+        watch.race(watch.luggage([5, 5, 9, 12]), luck=True)
+        check_picture(tab, "race/race.svg", stride=100)
+        check_colors(tab, lucky=1, untested=2)
 
         # This race is too long to fit itself to the window, and its counters have three digits.
         watch.race(watch.luggage([at * 7 % 13 + 1 for at in range(25)]))

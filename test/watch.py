@@ -231,6 +231,12 @@ def lucky_example(lane):
     return [*pair, lightest] if min(lane.weights) < max(shared) else None
 
 
+def is_untested(lane):
+    """Whether --luck has to say that this luggage couldn't show the lane up."""
+    shared = {weight for weight in lane.weights if lane.weights.count(weight) > 1}
+    return lane.method in ["Selection sort", "Quick sort"] and shared == {min(lane.weights)}
+
+
 def check_verdict(lane, luck):
     """Returns the pair that the lane accuses its method over, in the order that they arrived.
 
@@ -240,12 +246,15 @@ def check_verdict(lane, luck):
     has_traded = order != sorted(range(len(order)), key=lane.weights.__getitem__)
     has_ties = len(set(lane.weights)) < len(lane.weights)
     is_lucky = luck and not has_traded and lucky_example(lane) is not None
-    kept = "Equal weights kept by luck" if is_lucky else "Equal weights kept in order"
+    untested = luck and is_untested(lane)
+    kept = "kept by luck" if is_lucky else "not tested" if untested else "kept in order"
     assert [verdict.text for verdict in find_all(lane.element, "verdict")] == (
-        ["Equal weights reordered"] if has_traded else [kept] * has_ties
+        ["Equal weights reordered"] if has_traded else [f"Equal weights {kept}"] * has_ties
     )
     assert bool(find_all(lane.element, "reordered")) == has_traded
-    assert bool(find_all(lane.element, "kept")) == (has_ties and not has_traded and not is_lucky)
+    is_green = has_ties and not has_traded and kept == "kept in order"
+    assert bool(find_all(lane.element, "kept")) == is_green
+    assert bool(find_all(lane.element, "untested")) == untested
     assert bool(find_all(lane.element, "lucky")) == is_lucky
 
     last_step = max(move_starts(lane) + comparison_starts(lane), default=0)
@@ -356,13 +365,16 @@ def watch_race(weights, luck):
         check_medal(lane, place)
         has_ties = len(set(weights)) < len(weights)
         lucky = lucky_example(lane) if luck and not pair else None
-        kept = "kept by luck" if lucky else "kept in order"
+        untested = luck and is_untested(lane)
+        kept = "kept by luck" if lucky else "not tested" if untested else "kept in order"
         verdict = "reordered" if pair else kept if has_ties else "none"
         assert re.search(f"^{place} +{lane.method} +{comparisons} +{moves} +{verdict}$", report, re.M)
 
         example = f"race/{lane.method.split()[0].lower()}-example.svg"
         assert bool(pair) == (f"{lane.method} put " in report)
         assert bool(lucky) == (f"{lane.method} was lucky" in report)
+        why = f"no suitcase is lighter than the tie at {min(weights)} kg"
+        assert untested == (f"\n\n{lane.method} was not tested: {why}.\n\n" in report)
         assert bool(pair or lucky) == os.path.exists(example)
         if pair:
             assert check_example(example, lane, pair) in report
