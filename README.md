@@ -158,9 +158,12 @@ in the report or in growth.csv is only tested. So is handing your luggage and op
   run of the same method on some of the same suitcases, in their original order, in which that pair
   trades too.
 - A lane is called lucky only if it kept equal weights in order. Its example is a run of the same
-  method on the suitcases that "Kept by luck" describes. That no lucky lane is missed is only tested.
+  method on the suitcases that "Kept by luck" describes.
 - With `--luck`, only insertion and merge sort get the verdict "kept in order". Without it, no lane is
   called lucky or "not tested".
+- A lane is "not tested" only if it's selection or quick sort's, the only shared weight is the lightest,
+  and no arrangement of your suitcases would make its method reorder equal weights.
+- A lane's verdict is "none" only if no two suitcases weigh the same.
 - Looking for luck changes no step of any lane's recording.
 - Suitcases of the same weight each get a badge number, and one that arrived later gets a higher one.
 - A run that refuses its luggage, with exit code 2, writes and removes no file.
@@ -173,7 +176,8 @@ in the report or in growth.csv is only tested. So is handing your luggage and op
 **Checked on every run:**
 - That a reordered lane's example is found. The command would crash rather than accuse a method
   without one.
-- That the pair in a lucky example really trades order. If it doesn't, the lane isn't called lucky.
+- That the pair in a lucky example really trades order. The command would crash rather than call a
+  method lucky without that, or let it off as "not tested".
 
 **Only tested:**
 - That the SVG and the report show the timeline faithfully. test/watch.py plays the saved SVGs' markup.
@@ -193,8 +197,6 @@ in the report or in growth.csv is only tested. So is handing your luggage and op
   final order.
 - That an example needs at most three suitcases, and is saved before the race that accuses its method
   or calls it lucky.
-- That selection and quick sort never reorder luggage that has nothing lighter than its heaviest tie.
-  src/reordering.tests tries every arrangement of up to five suitcases, and longer ones at random.
 - That rearranged or made luggage gives the same report and pictures as typing it in that order.
 - That the growth table, file and chart have the right rows, and agree with each other and with real
   races, on linear axes that start at zero. test/growth.py reads them back, for up to 1024 suitcases.

@@ -34,6 +34,7 @@ pub type Run {
     }
   }
   claim if @method is :insertion | :merge { is_stably_sorted(@floor, :belt, 0, @order.size) }
+  claim if @method is :selection | :quick { keeps_lightest_in_order(@floor) }
 
 pub fn Method.run(self, suitcases: [Suitcase]) -> Run {
   claim result.method == self and result.floor.suitcases == suitcases
@@ -105,12 +106,13 @@ fn slot_in(edit floor: Floor, next: Size) {
 }
 
 fn selection_sort(edit floor: Floor) {
-  proved require is_all_on_belt(floor)
+  proved require is_all_on_belt(floor) and keeps_lightest_in_order(floor)
   claim floor.suitcases == old floor.suitcases and is_all_on_belt(floor)
-  claim is_sorted(floor, 0, floor.size())
+  claim is_sorted(floor, 0, floor.size()) and keeps_lightest_in_order(floor)
 
   for front in 0..floor.size() - 1 {
     invariant floor.suitcases == old floor.suitcases and is_all_on_belt(floor)
+    invariant keeps_lightest_in_order(floor)
     invariant every right in 0..floor.size() {
       every left in 0..min(front, right) {
         floor.grams_on(belt(left)) <= floor.grams_on(belt(right))
@@ -123,6 +125,10 @@ fn selection_sort(edit floor: Floor) {
     for column in front + 1..floor.size() {
       invariant front <= lightest < column and floor.suitcases == old floor.suitcases
       invariant every spot: Spot { floor.on(spot) == searched.on(spot) }
+      invariant every seen in front..lightest {
+        floor.grams_on(belt(lightest)) < floor.grams_on(belt(seen))
+      }
+
       invariant every seen in front..column {
         floor.grams_on(belt(lightest)) <= floor.grams_on(belt(seen))
       }
@@ -275,13 +281,14 @@ fn sift_down(edit floor: Floor, root: Size, end: Size) {
 
 // The parts that wait are kept in a list, since sorted luggage would recurse once per suitcase.
 fn quick_sort(edit floor: Floor) {
-  proved require is_all_on_belt(floor)
+  proved require is_all_on_belt(floor) and keeps_lightest_in_order(floor)
   claim floor.suitcases == old floor.suitcases and is_all_on_belt(floor)
-  claim is_sorted(floor, 0, floor.size())
+  claim is_sorted(floor, 0, floor.size()) and keeps_lightest_in_order(floor)
 
   var parts: List<(Size, Size)> = [(0, floor.size())]
   while parts.pop() is some((start, end)) {
     decreases parts.sum(part => 2 * (part.1 - part.0) + 1)
+    invariant keeps_lightest_in_order(floor)
 
     // The parts don't overlap, and the leftmost is last. Only the inside of a part is out of order.
     invariant every at, part in parts {
@@ -303,9 +310,10 @@ fn quick_sort(edit floor: Floor) {
 fn partition(edit floor: Floor, start: Size, end: Size) -> Size {
   proved require is_all_on_belt(floor) and start < end <= floor.size()
   proved require is_split_at(floor, start) and is_split_at(floor, end)
+  proved require keeps_lightest_in_order(floor)
   claim floor.suitcases == old floor.suitcases and is_all_on_belt(floor)
   claim start <= result < end and is_split_at(floor, result) and is_split_at(floor, result + 1)
-  claim keeps_splits_outside(old floor, floor, start, end)
+  claim keeps_splits_outside(old floor, floor, start, end) and keeps_lightest_in_order(floor)
 
   floor.focus_on(start, end)
   last = end - 1
@@ -314,6 +322,7 @@ fn partition(edit floor: Floor, start: Size, end: Size) -> Size {
     invariant floor.suitcases == old floor.suitcases and is_all_on_belt(floor)
     invariant start <= first_heavier <= column
       and keeps_splits_outside(old floor, floor, start, end)
+    invariant keeps_lightest_in_order(floor)
     invariant every seen in start..column {
       (floor.grams_on(belt(seen)) > floor.grams_on(belt(last))) == (seen >= first_heavier)
     }

@@ -30,6 +30,22 @@ spec fn is_stably_sorted(floor: Floor, area: Area, start: Size, end: Size) -> Bo
   }
 }
 
+// Those of the belt's suitcases that have the least weight are in the order that they arrived.
+spec fn keeps_lightest_in_order(floor: Floor) -> Bool {
+  every right in 0..floor.size() {
+    every left in 0..right {
+      grams = floor.grams_on(belt(left))
+      if grams == floor.grams_on(belt(right)) and is_least(floor.suitcases, grams) {
+        floor.on(belt(left)) < floor.on(belt(right))
+      }
+    }
+  }
+}
+
+pub spec fn is_least(suitcases: [Suitcase], grams: Int) -> Bool {
+  every suitcase in suitcases { grams <= suitcase.weight.units }
+}
+
 // From `start` up to `end`, the belt's suitcases are where they began.
 spec fn is_untouched(floor: Floor, start: Size, end: Size) -> Bool {
   every column in start..end { floor.on(belt(column)) == column }

@@ -2,7 +2,10 @@
 import ./luggage { Suitcase }
 import ./markings { Marking, mark_all }
 import ./methods { Method, Run }
-import ./reordering { Example, Pair, find_luck, find_trade, heaviest_tie, reduce, trades_order }
+import ./reordering {
+  Example, Pair, find_luck, find_trade, has_no_ties, heaviest_tie, is_tie, reduce,
+  ties_only_lightest, trades_order,
+}
 import ./tally { Tally, running_tallies }
 
 // What became of equal weights in a lane.
@@ -33,6 +36,12 @@ pub type Lane {
     every pair: Pair { not trades_order(@run, pair) }
   }
   claim if @verdict is :kept_by_luck(example) { example.shows_luck_of(@run) }
+  claim if @verdict is :not_tested(tie) {
+    @run.method is :selection | :quick
+      and is_tie(@run.floor.suitcases, tie.first, tie.second)
+      and ties_only_lightest(@run.floor.suitcases)
+  }
+  claim if @verdict is :no_ties { has_no_ties(@run.floor.suitcases) }
   claim if @run.method is :insertion | :merge { @verdict is :no_ties | :kept_in_order }
 
 pub fn Lane.new(take run: Run, looks_for_luck: Bool = false) -> Lane {
@@ -54,6 +63,20 @@ fn judge(run: Run, looks_for_luck: Bool) -> Verdict {
   tie = heaviest_tie(run.floor.suitcases) else return :no_ties
   if not looks_for_luck or run.method is :insertion | :merge { return :kept_in_order }
   if find_luck(run) is some(example) { :kept_by_luck(example) } else { :not_tested(tie) }
+}
+
+// A lane is "not tested" only if its method reorders no equal weights in any arrangement of its
+// suitcases, or of some of them. `sources` says which of them each of the rerun's suitcases is.
+pub proof fn no_arrangement_tests(lane: Lane, rerun: Run, sources: [Size]) {
+  require lane.verdict is :not_tested(_) and rerun.method == lane.run.method
+  require sources.size == rerun.floor.suitcases.size
+  require every at, source in sources {
+    source < lane.run.floor.suitcases.size
+      and rerun.floor.suitcases[at] == lane.run.floor.suitcases[source]
+      and every earlier in 0..at { sources[earlier] != source }
+  }
+
+  claim every pair: Pair { not trades_order(rerun, pair) }
 }
 
 pub fn Lane.total(self) -> Tally {

@@ -1,7 +1,7 @@
 // Finds equal weights that traded order, and the fewest suitcases that show it. For a lane in which
 // none did, it finds a few suitcases that show that they could have.
 import ./luggage { Suitcase }
-import ./methods { Run }
+import ./methods { Run, is_least }
 
 // Two suitcases, in the order that they arrived.
 pub data Pair { first: Size, second: Size }
@@ -105,8 +105,23 @@ fn with_bystanders(lane: Run, pair: Pair, kept: [Size], start: Size, more: Size)
   none
 }
 
-spec fn is_tie(suitcases: [Suitcase], first: Int, second: Int) -> Bool {
+pub spec fn is_tie(suitcases: [Suitcase], first: Int, second: Int) -> Bool {
   0 <= first < second < suitcases.size and suitcases[first].weight == suitcases[second].weight
+}
+
+pub spec fn has_no_ties(suitcases: [Suitcase]) -> Bool {
+  every second in 0..suitcases.size {
+    every first in 0..second { not is_tie(suitcases, first, second) }
+  }
+}
+
+// No suitcase is lighter than two that weigh the same.
+pub spec fn ties_only_lightest(suitcases: [Suitcase]) -> Bool {
+  every second in 0..suitcases.size {
+    every first in 0..second {
+      if is_tie(suitcases, first, second) { is_least(suitcases, suitcases[first].weight.units) }
+    }
+  }
 }
 
 // The pair is the first two to arrive of the heaviest weight that's shared.
@@ -152,6 +167,7 @@ pub spec fn Example.shows_luck_of(self, lane: Run) -> Bool {
 
 pub fn heaviest_tie(suitcases: [Suitcase]) -> Pair? {
   claim if result is some(pair) { is_heaviest_tie(suitcases, pair) }
+  claim if result is none { has_no_ties(suitcases) }
 
   var tie: Pair? = none, first_weighing = Map<Int, Size>()
   for second, suitcase in suitcases {
@@ -186,6 +202,9 @@ pub fn heaviest_tie(suitcases: [Suitcase]) -> Pair? {
 
 fn lightest_other(suitcases: [Suitcase], pair: Pair) -> Size? {
   claim if result is some(other) { is_lightest_other(suitcases, pair, other) }
+  claim if result is none {
+    every at in 0..suitcases.size { at == pair.first or at == pair.second }
+  }
 
   var lightest: Size? = none
   for at, suitcase in suitcases {
@@ -209,15 +228,25 @@ fn lightest_other(suitcases: [Suitcase], pair: Pair) -> Size? {
 pub fn find_luck(lane: Run) -> Example? {
   claim if result is some(example) { example.shows_luck_of(lane) }
   claim if lane.method is :insertion | :merge { result is none }
+  claim if result is none and lane.method is :heap { has_no_ties(lane.floor.suitcases) }
+  claim if result is none and lane.method is :selection | :quick {
+    ties_only_lightest(lane.floor.suitcases)
+  }
 
   suitcases = lane.floor.suitcases
   pair = try heaviest_tie(suitcases)
+  var kept: List<Size> = [pair.first, pair.second]
   match lane.method {
-    :insertion | :merge => none
-    :heap => try_selection(lane, pair, [pair.first, pair.second])
-    :selection | :quick =>
-      try_selection(lane, pair, [pair.first, pair.second, try lightest_other(suitcases, pair)])
+    :insertion | :merge => return none
+    :heap => {}
+    :selection | :quick => {
+      other = try lightest_other(suitcases, pair)
+      if suitcases[other].weight >= suitcases[pair.first].weight { return none }
+      kept.push(other)
+    }
   }
+
+  try_selection(lane, pair, kept) else panic("the method reorders these, whatever they weigh")
 }
 
 fn try_selection(lane: Run, pair: Pair, kept: [Size]) -> Example? {
