@@ -239,9 +239,11 @@ test "an interrupted run keeps what it hasn't replaced, and a second mends it" w
   })
 }
 
-// Expects this refusal, and that the pictures of an earlier race are left as they were.
+// Expects this refusal, and that the pictures of an earlier race are left as they were. The input
+// is in given.csv too.
 fn expect_refused(arguments: Str, message: Str, input: Str = "") {
   with_tool(() => {
+    write_file("given.csv", input)
     expect run_command("-f class.csv").exit_code == 0
     earlier = pictures("race")
     expect run_command(arguments, input: input) == refusal(message)
@@ -843,5 +845,20 @@ test "--luck says that a lane wasn't tested if nothing is lighter than the tie" 
     expect saved("race/race.svg").count(">Equal weights kept in order<") == 2
     expect saved("race/race.svg").count("class='traded'") == 2  // heap sort's pair
     expect ["selection", "quick"].all(method => read_file("race/{method}-example.svg") is none)
+  })
+}
+
+test "a file with semicolons is refused, at the first row that has one" with scenarios {
+  (input, line) =
+    each(("Ana;12,5\nBo;7,5\nCy;9,25\n", 1), ("owner,weight\nAna,12\nBo;7\nCy,heavy\n", 3))
+  message =
+    "line {line}: use a comma between owner and weight, and a decimal point, such as Ana,12.5"
+  expect_refused("-f {each("-", "given.csv")} -m heap", message, input)
+}
+
+test "a name in an argument may hold a semicolon" with scenarios {
+  with_tool(() => {
+    expect run_command("'Ben;Jr:9' -m heap").exit_code == 0
+    expect saved("race/race.svg").contains("<title>Ben;Jr (9 kg)</title>")
   })
 }
