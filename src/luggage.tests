@@ -73,3 +73,46 @@ test "a bad row is reported by its line" {
     problem: :wrong_cell_count,
   }
 }
+
+// The ways that a spreadsheet may save its rows.
+table Separator | mark: Str {
+  comma         | ","
+  semicolon     | ";"
+  tab           | "\t"
+}
+
+type Quoting = nothing | names | everything
+data Dialect { separator: Separator, has_decimal_commas: Bool, quoting: Quoting, has_heading: Bool }
+
+fn Dialect.row(self, owner: Str, weight: Str) -> Text {
+  match @quoting {
+    :nothing => "{owner}{@separator.mark}{weight}\n"
+    :names => "\"{owner}\"{@separator.mark}{weight}\n"
+    :everything => "\"{owner}\"{@separator.mark}\"{weight}\"\n"
+  }
+}
+
+fn Dialect.save(self, suitcases: [Suitcase]) -> Text {
+  var text = if @has_heading { @row("owner", "weight") } else { "" }
+  for suitcase in suitcases {
+    weight = suitcase.kilograms().replace(".", if @has_decimal_commas { "," } else { "." })
+    text.add(@row(suitcase.owner, weight))
+  }
+
+  text
+}
+
+type Weights = List<Weight> where it.size > 0
+
+test "however a spreadsheet is saved, it's read as it was meant or refused" (
+  weights: Weights,
+  dialect: Dialect,
+) {
+  meant = List.filled_by(weights.size, at => Suitcase { owner: "Owner {at}", weight: weights[at] })
+  suitcases = from_csv(dialect.save(meant)) catch _ {
+    expect dialect.separator is not :comma or dialect.has_decimal_commas
+    return
+  }
+
+  expect suitcases == meant
+}
