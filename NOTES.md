@@ -59,6 +59,8 @@ None.
 - A name is squeezed to the width of its tag if need be. One with accents, symbols or another
   alphabet is always drawn at an estimated width, so it may be a little stretched or squeezed.
 - In a CSV file, blank rows and an `owner,weight` heading are skipped. A file with no suitcases is refused.
+- A semicolon in a row's first cell is reported ahead of the row's other faults, even quotes that aren't
+  valid between commas, as in `"Ana";12,5`. If several rows are at fault, the first is reported.
 - Runs that save to the same folder at once take turns, so one may wait for the other.
 - Each picture is replaced whole, and an interrupted run keeps the old ones that it hasn't yet replaced.
 - A race of up to 24 suitcases fits itself to the window. A longer one keeps its size, and scrolls.

@@ -31,7 +31,7 @@ Open the pictures in a web browser. For all five methods on ten suitcases, playe
 | Option | |
 |-|-|
 | `OWNER:WEIGHT...` | The suitcases, one per argument, in their starting order. An argument with a second colon is refused. Weights are in kg, with up to 3 decimals. |
-| `-f`, `--file CSV` | Read rows of `owner,weight` instead, or `-` for standard input. A name there may hold colons. |
+| `-f`, `--file CSV` | Read rows of `owner,weight` instead, or `-` for standard input. A name there may hold colons, but not semicolons. See below. |
 | `--make N` | Race N suitcases instead, from "Bag 1" of 1 kg to "Bag N" of N kg. N is from 1 to 1024. They're shuffled, unless `--order` says otherwise. |
 | `--growth N` | Count the work for up to N suitcases, and draw no race. See below. |
 | `--order ORDER` | Rearrange the luggage before the race: `shuffled`, `sorted` (lightest first) or `reversed` (heaviest first). The last two keep equal weights in the order given. Badges, # numbers, verdicts and examples go by the new order. |
@@ -42,6 +42,10 @@ Open the pictures in a web browser. For all five methods on ten suitcases, playe
 | `--once` | Stop at the finish instead of playing again. |
 | `--steps` | Also print every comparison and move. |
 | `--luck` | Say when equal weights were kept in order only by luck. See below. |
+
+A file needs a comma between owner and weight, and decimal points. A row with a semicolon in its first
+cell is refused, even in quotes, since `Ana;12,5` could mean 12.5 kg or 5 kg. A name in an argument may
+hold semicolons.
 
 It exits with 2 for bad options or luggage, and leaves the folder alone. It exits with 3 if it can't
 save or print.
@@ -206,4 +210,6 @@ in the report or in growth.csv is only tested. So is handing your luggage and op
   `--growth` leave each other's files alone.
 - That an interrupted run leaves each file old or new, and that running it again mends the folder.
 - That `--luck` changes no place, and no movement in the picture.
+- That a spreadsheet is read as it was meant or refused, whether it's saved with commas, semicolons or
+  tabs, and with decimal points or commas.
 - Reading the luggage and the options, and which of them are refused.

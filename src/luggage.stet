@@ -14,6 +14,7 @@ pub data InvalidSuitcase { place: Text, problem: Problem }
 pub table Problem   | message: Str {
   no_colon          | "write a suitcase as OWNER:WEIGHT, such as Ana:12.5"
   several_colons    | "give one suitcase per argument, such as Ana:12 Ben:7"
+  semicolon         | "use a comma between owner and weight, and a decimal point, such as Ana,12.5"
   wrong_cell_count  | "expected an owner and a weight, such as Ana,12.5"
   blank_owner       | "the owner's name is blank"
   unprintable_owner | "the owner's name has a character that can't be printed"
@@ -78,10 +79,39 @@ fn is_heading(row: [Text]) -> Bool {
     and weight.trim().equals_no_case_ascii("weight")
 }
 
+// Whether a semicolon comes before the first comma that's outside quotes.
+fn has_semicolon_in_first_cell(line: Str) -> Bool {
+  var is_quoted = false
+  for byte in line.bytes {
+    if byte == ';' { return true }
+    if byte == '"' { is_quoted = not is_quoted }
+    if byte == ',' and not is_quoted { break }
+  }
+
+  false
+}
+
+// Moves to the next row of the text, if there is one. It refuses a semicolon in the first cell,
+// since Ana;12,5 would otherwise be read as 5 kg that belong to "Ana;12".
+fn next_row(edit rows: csv.Reader, text: Str) -> Bool {
+  has_row = rows.next() catch malformed {
+    // Semicolons beside quotes, as in "Ana";12,5, keep the row from being split into cells.
+    line = text.split('\n').get(rows.line - 1) else panic("the row begins on a line of the text")
+    if not has_semicolon_in_first_cell(line) { fail malformed }
+    fail InvalidSuitcase { place: "line {rows.line}", problem: :semicolon }
+  }
+
+  if has_row and rows.row is [first, ..] and first.has(';') {
+    fail InvalidSuitcase { place: "line {rows.line}", problem: :semicolon }
+  }
+
+  has_row
+}
+
 // Reads rows such as Ana,12.5. It skips blank rows, and the heading owner,weight.
 pub fn from_csv(text: Str) -> List<Suitcase> {
   var suitcases = List<Suitcase>(), rows = csv.reader(text, ',')
-  while rows.next() {
+  while next_row(edit rows, text) {
     if is_heading(rows.row) or rows.row.all(cell => cell.is_blank()) { continue }
     place = "line {rows.line}"
     [owner, weight] = rows.row else fail InvalidSuitcase { place, problem: :wrong_cell_count }

@@ -116,3 +116,44 @@ test "however a spreadsheet is saved, it's read as it was meant or refused" (
 
   expect suitcases == meant
 }
+
+test "a semicolon in the first cell is reported ahead of the row's other faults" {
+  row = each(
+    "Ana;12",
+    "owner;weight",
+    ";",
+    "Ana;12,5,7",
+    "Ana;,heavy",
+    "A\u{1b};12,5",
+    `"Ana;12",5`,
+    `"Lee, Jo; Jr",5`,
+    "\"Ana\n;12\",5",
+    `"Ana";12,5`,
+    `"Lee, Jo";"12,5"`,
+    `Ana;"12,5"`,
+    `Ana;12,"5`,
+  )
+  (before, line) = each(("", 1), ("\u{feff}", 1), ("owner,weight\r\n\r\nBo,\"7\n\"\n\n", 6))
+  expect from_csv("{before}{row}\nCy,heavy\n") fails InvalidSuitcase {
+    place: "line {line}",
+    problem: :semicolon,
+  }
+}
+
+test "a semicolon hides no fault of an earlier row, or of a row with a sound first cell" {
+  expect from_csv("Ana,1\nBo,heavy\nCy;7,5") fails InvalidSuitcase {
+    place: "line 2",
+    problem: :bad_weight,
+  }
+
+  expect from_csv("Ana,1\nBo,7;5") fails InvalidSuitcase { place: "line 2", problem: :bad_weight }
+  expect from_csv(each("\"Ana,12\nBo;7,5", `Ana,"12";5`)) fails csv.ParseError { line: 1, .. }
+}
+
+type Piece = letter | digit | comma | semicolon | quote | line_feed | carriage_return
+
+test "no jumble of cells and quotes gives a name with a semicolon" (pieces: List<Piece>) {
+  text = pieces.map(piece => ["A", "1", ",", ";", "\"", "\n", "\r"][Int(piece)]).join("")
+  suitcases = from_csv(text) catch _ { return }
+  expect suitcases.all(suitcase => not suitcase.owner.has(';'))
+}
