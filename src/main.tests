@@ -862,3 +862,24 @@ test "a name in an argument may hold a semicolon" with scenarios {
     expect saved("race/race.svg").contains("<title>Ben;Jr (9 kg)</title>")
   })
 }
+
+test "an option with a value is refused if it's given twice, in any form" with scenarios {
+  (arguments, option) = each(
+    ("-f class.csv --file given.csv", "--file"),
+    ("-f class.csv -f class.csv", "--file"),
+    ("-f - -fclass.csv", "--file"),
+    ("--make 4 --make 5", "--make"),
+    ("--growth 4 --growth=4", "--growth"),
+    ("--make 6 --order sorted --order reversed", "--order"),
+    ("--seed 1 Ana:1 --seed 1", "--seed"),
+    ("Ana:1 -o other -o race", "--out"),
+    ("Ana:1 --out=race -o race", "--out"),
+    ("Ana:1 --beat 1s --once --beat 2s", "--beat"),
+  )
+  expect_refused(arguments, "{option} was given twice (see --help)", "Cy,12\nDi,3\n")
+}
+
+test "-m and the options without a value may be repeated" with scenarios {
+  option = each("-m heap", "--method quick", "--once", "--steps", "--luck")
+  expect_same_race("Di:7 Ana:12 Cy:12 {option}", "{option} Di:7 Ana:12 Cy:12 {option}")
+}
