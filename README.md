@@ -43,6 +43,9 @@ Open the pictures in a web browser. For all five methods on ten suitcases, playe
 | `--steps` | Also print every comparison and move. |
 | `--luck` | Say when equal weights were kept in order only by luck. See below. |
 
+An option with a value is refused if it's given twice, even with the same value. Only `-m` and the
+options without a value may be repeated.
+
 A file needs a comma between owner and weight, and decimal points. A row with a semicolon in its first
 cell is refused, even in quotes, since `Ana;12,5` could mean 12.5 kg or 5 kg. A name in an argument may
 hold semicolons.

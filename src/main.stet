@@ -180,7 +180,7 @@ fn run(options: Options) {
 }
 
 fn main() -> u8 {
-  options = cli.read<Options>("suitcases") catch e { return cli.report(e) }
+  options = cli.read<Options>("suitcases", reject_repeats: true) catch e { return cli.report(e) }
   run(options) catch failure {
     return io.report(failure.exit_code, "suitcases: {system.unquoted_line(failure.message)}")
   }
