@@ -883,3 +883,18 @@ test "-m and the options without a value may be repeated" with scenarios {
   option = each("-m heap", "--method quick", "--once", "--steps", "--luck")
   expect_same_race("Di:7 Ana:12 Cy:12 {option}", "{option} Di:7 Ana:12 Cy:12 {option}")
 }
+
+test "a first row that's refused for its weight is told how a heading reads" with scenarios {
+  rule = "the weight must be a number of kilograms above 0, with at most 3 decimals"
+  (arguments, input, message) = each(
+    (
+      "-f given.csv",
+      "\nName,Weight (kg)\nAna,12\nBen,7\n",
+      "line 2: {rule}; a heading must read owner,weight",
+    ),
+    ("-f -", "Ana,heavy\n", "line 1: {rule}; a heading must read owner,weight"),
+    ("-f -", "owner,weight\nAna,heavy\n", "line 2: {rule}"),
+    ("Name:Weight", "", "suitcase 1: {rule}"),
+  )
+  expect_refused(arguments, message, input)
+}
