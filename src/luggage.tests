@@ -157,3 +157,35 @@ test "no jumble of cells and quotes gives a name with a semicolon" (pieces: List
   suitcases = from_csv(text) catch _ { return }
   expect suitcases.all(suitcase => not suitcase.owner.has(';'))
 }
+
+// Each kind of row, with how its refusal begins.
+table Row       | typed: Str         | refusal: Str? {
+  empty         | ""                 | none
+  blank_cells   | " , ,"             | none
+  heading       | "Owner,Weight"     | none
+  suitcase      | "Ana,12"           | none
+  other_heading | "Name,Weight (kg)" | "the weight"
+  weightless    | "Bo,0"             | "the weight"
+  nameless      | ",Weight"          | "the owner's name"
+  three_columns | "Name,Weight,Seat" | "expected an owner"
+  semicolons    | "Name;Weight,kg"   | "use a comma"
+}
+
+test "the first bad row is reported, and may be a heading only if nothing is above it" (
+  rows: List<Row>,
+) {
+  first_bad = rows.find_where(row => row.refusal is not none)
+  suitcases = from_csv(rows.map(row => row.typed).join("\n")) catch InvalidSuitcase(invalid) {
+    at = first_bad else panic("no row is at fault")
+    message = invalid.problem.message
+    expect invalid.place == "line {at + 1}"
+    expect rows[at].refusal is some(start) and message.starts_with(start)
+
+    is_first = rows[..at].all(row => row is :empty | :blank_cells)
+    expect message.ends_with("; a heading must read owner,weight")
+      == (is_first and rows[at].refusal == "the weight")
+    return
+  }
+
+  expect first_bad is none and suitcases.size == rows.count(row => row is :suitcase)
+}
