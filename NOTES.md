@@ -59,6 +59,8 @@ None.
 - A name is squeezed to the width of its tag if need be. One with accents, symbols or another
   alphabet is always drawn at an estimated width, so it may be a little stretched or squeezed.
 - In a CSV file, blank rows and an `owner,weight` heading are skipped. A file with no suitcases is refused.
+- Any other heading is refused, since it could be a mistyped suitcase. If the first row that isn't blank
+  is refused for its weight, the message ends with "; a heading must read owner,weight".
 - A semicolon in a row's first cell is reported ahead of the row's other faults, even quotes that aren't
   valid between commas, as in `"Ana";12,5`. If several rows are at fault, the first is reported.
 - Runs that save to the same folder at once take turns, so one may wait for the other.

@@ -48,7 +48,7 @@ options without a value may be repeated.
 
 A file needs a comma between owner and weight, and decimal points. A row with a semicolon in its first
 cell is refused, even in quotes, since `Ana;12,5` could mean 12.5 kg or 5 kg. A name in an argument may
-hold semicolons.
+hold semicolons. If the file has a heading, it must read `owner,weight`.
 
 It exits with 2 for bad options or luggage, and leaves the folder alone. It exits with 3 if it can't
 save or print.

@@ -11,6 +11,8 @@ pub data Suitcase { owner: Text, weight: Weight }
 // `place` says which argument or line is at fault.
 pub data InvalidSuitcase { place: Text, problem: Problem }
 
+const weight_rule = "the weight must be a number of kilograms above 0, with at most 3 decimals"
+
 pub table Problem   | message: Str {
   no_colon          | "write a suitcase as OWNER:WEIGHT, such as Ana:12.5"
   several_colons    | "give one suitcase per argument, such as Ana:12 Ben:7"
@@ -18,7 +20,8 @@ pub table Problem   | message: Str {
   wrong_cell_count  | "expected an owner and a weight, such as Ana,12.5"
   blank_owner       | "the owner's name is blank"
   unprintable_owner | "the owner's name has a character that can't be printed"
-  bad_weight        | "the weight must be a number of kilograms above 0, with at most 3 decimals"
+  bad_weight        | weight_rule
+  bad_first_weight  | "{weight_rule}; a heading must read owner,weight"
 }
 
 // Returns the weight as a label shows it, such as 12 or 7.5.
@@ -38,7 +41,7 @@ pub fn is_invisible(letter: Char) -> Bool {
     or letter is '\u{fff9}'..='\u{fffc}'
 }
 
-fn parse_suitcase(owner: Str, weight: Str, place: Str) -> Suitcase {
+fn parse_suitcase(owner: Str, weight: Str, place: Str, may_be_heading: Bool = false) -> Suitcase {
   name = unicode.trim(owner)
   if name.char_list().all(is_invisible) { fail InvalidSuitcase { place, problem: :blank_owner } }
   if name.char_list().any(letter => letter.is_unsafe_to_print()) {
@@ -49,7 +52,10 @@ fn parse_suitcase(owner: Str, weight: Str, place: Str) -> Suitcase {
     return Suitcase { owner: name, weight: kilograms }
   }
 
-  fail InvalidSuitcase { place, problem: :bad_weight }
+  fail InvalidSuitcase {
+    place,
+    problem: if may_be_heading { :bad_first_weight } else { :bad_weight },
+  }
 }
 
 // Reads arguments such as Ana:12.5. A second colon is taken for a list that was typed as one.
@@ -110,12 +116,18 @@ fn next_row(edit rows: csv.Reader, text: Str) -> Bool {
 
 // Reads rows such as Ana,12.5. It skips blank rows, and the heading owner,weight.
 pub fn from_csv(text: Str) -> List<Suitcase> {
-  var suitcases = List<Suitcase>(), rows = csv.reader(text, ',')
+  var suitcases = List<Suitcase>(), rows = csv.reader(text, ','), has_heading = false
   while next_row(edit rows, text) {
-    if is_heading(rows.row) or rows.row.all(cell => cell.is_blank()) { continue }
+    if rows.row.all(cell => cell.is_blank()) { continue }
+    if is_heading(rows.row) {
+      has_heading = true
+      continue
+    }
+
     place = "line {rows.line}"
     [owner, weight] = rows.row else fail InvalidSuitcase { place, problem: :wrong_cell_count }
-    suitcases.push(parse_suitcase(owner, weight, place))
+    may_be_heading = suitcases.is_empty() and not has_heading
+    suitcases.push(parse_suitcase(owner, weight, place, may_be_heading))
   }
 
   suitcases
