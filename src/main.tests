@@ -898,3 +898,45 @@ test "a first row that's refused for its weight is told how a heading reads" wit
   )
   expect_refused(arguments, message, input)
 }
+
+test "a race's saved paths have one slash after the folder" with scenarios {
+  with_tool(() => {
+    command = "'Ben;Jr:9' Ana:4.50 Cy:4.5 --luck -m quick -m heap -m merge -o lesson/"
+    expect run_command(command) == CommandResult {
+      stdout: """
+        Place  Method      Comparisons  Moves  Equal weights
+        1st    Quick sort            2      4  not tested
+        2nd    Heap sort             3      4  kept by luck
+        3rd    Merge sort            3     10  kept in order
+
+        Quick sort was not tested: no suitcase is lighter than the tie at 4.5 kg.
+
+        Heap sort was lucky. It puts #3 Cy (4.5 kg) ahead of #2 Ana (4.5 kg), given these 2:
+          before  #2 Ana (4.5 kg), #3 Cy (4.5 kg)
+          after   #3 Cy (4.5 kg), #2 Ana (4.5 kg)
+
+        Saved lesson/race.svg
+        Saved lesson/heap-example.svg
+
+        """,
+    }
+  })
+}
+
+test "--growth's saved paths have one slash after the folder" with scenarios {
+  with_tool(() => {
+    command = "--growth 8 --order sorted -m insertion -m merge -o term/charts//"
+    expect run_command(command) == CommandResult {
+      stdout: """
+        Work is comparisons plus moves.
+        Order   Suitcases  Insertion  Merge  Least work
+        sorted          4          3     20  insertion
+        sorted          8          7     60  insertion
+
+        Saved term/charts/growth.svg
+        Saved term/charts/growth.csv
+
+        """,
+    }
+  })
+}
