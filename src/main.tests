@@ -940,3 +940,19 @@ test "--growth's saved paths have one slash after the folder" with scenarios {
     }
   })
 }
+
+test "each saved file is listed in its folder, however many slashes end that" with scenarios {
+  // The empty one stands for the top folder.
+  folder = each("lesson", "term//charts", ".", "lesson/..", "/lessons", "")
+  slashes = "/".repeat(each(0..=3) + if folder == "" { 1 } else { 0 })
+  (arguments, names) = each(
+    ("Ana:5 Cy:5 -m heap", ["race.svg", "heap-example.svg"]),
+    ("--growth 1 -m heap", ["growth.svg", "growth.csv"]),
+  )
+  with_tool(() => {
+    printed = run_command("{arguments} -o {folder}{slashes}").stdout
+    paths: List<Text> = names.map(name => "{folder}/{name}")
+    expect printed.ends_with("\n\nSaved {paths.join("\nSaved ")}\n")
+    expect paths.all(path => read_file(path) is not none)
+  })
+}
