@@ -63,6 +63,8 @@ None.
   is refused for its weight, the message ends with "; a heading must read owner,weight".
 - A semicolon in a row's first cell is reported ahead of the row's other faults, even quotes that aren't
   valid between commas, as in `"Ana";12,5`. If several rows are at fault, the first is reported.
+- A saved path is reported with one slash after its folder, however many `-o` ends with. `-o /` is the
+  top folder.
 - Runs that save to the same folder at once take turns, so one may wait for the other.
 - Each picture is replaced whole, and an interrupted run keeps the old ones that it hasn't yet replaced.
 - A race of up to 24 suitcases fits itself to the window. A longer one keeps its size, and scrolls.

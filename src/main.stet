@@ -143,7 +143,7 @@ fn show_race(options: Options, folder: Path) {
     }
 
     print("\n")
-    for path in saved { print("Saved {path}\n") }
+    print(report.saved_files(saved))
   }) catch e {
     fail lost_output("{e}")
   }
@@ -156,7 +156,7 @@ fn show_growth(options: Options, largest: BagCount, folder: Path) {
 
   io.with_stdout(print => {
     print("{report.growth_table(growth)}\n")
-    for path in saved { print("Saved {path}\n") }
+    print(report.saved_files(saved))
   }) catch e {
     fail lost_output("{e}")
   }

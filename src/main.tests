@@ -950,6 +950,7 @@ test "each saved file is listed in its folder, however many slashes end that" wi
     ("--growth 1 -m heap", ["growth.svg", "growth.csv"]),
   )
   with_tool(() => {
+    expect run_command("Zed:1 -o lesson/earlier").exit_code == 0  // so that lesson/.. is there
     printed = run_command("{arguments} -o {folder}{slashes}").stdout
     paths: List<Text> = names.map(name => "{folder}/{name}")
     expect printed.ends_with("\n\nSaved {paths.join("\nSaved ")}\n")

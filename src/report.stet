@@ -79,6 +79,18 @@ pub fn explanation(lane: Lane) -> Text? {
   }
 }
 
+// Each file is listed with one slash before its name, however many its folder was given with.
+pub fn saved_files(paths: [Path]) -> Text {
+  var lines = ""
+  for path in paths {
+    shown = path.display()
+    (folder, some(name)) = shown.cut_last('/') else panic("a file is saved in a folder")
+    lines.add("Saved {folder.trim_end_chars("/")}/{name}\n")
+  }
+
+  lines
+}
+
 fn spot_name(spot: Spot) -> Text { "{spot.area.name} {spot.column + 1}" }
 
 // Lists a lane's steps, each with the counters as they stand after it.
