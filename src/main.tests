@@ -957,3 +957,11 @@ test "each saved file is listed in its folder, however many slashes end that" wi
     expect paths.all(path => read_file(path) is not none)
   })
 }
+
+test "a folder may end in a dot" with scenarios {
+  (arguments, name) = each(("Ana:5 Cy:5 -m heap", "heap-example.svg"), ("--growth 1", "growth.csv"))
+  with_tool(() => {
+    printed = run_command("{arguments} -o lesson/.{each("", "/")}").stdout
+    expect printed.ends_with("Saved lesson/{name}\n") and read_file("lesson/{name}") is not none
+  })
+}
