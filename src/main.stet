@@ -92,7 +92,7 @@ fn save_pictures(race: Race, folder: Path, pace: Pace) -> List<Path> {
   io.make_folders(folder)
 
   // Another run could otherwise replace or remove these examples before their race is saved.
-  _lock = io.lock("{folder}/")
+  _lock = io.lock(folder)
   var saved = List<Path>(), accused = List<Method>()
   for lane in race.lanes {
     example = lane.verdict.example() else continue
@@ -119,7 +119,7 @@ fn save_growth(growth: Growth, folder: Path) -> List<Path> {
   io.make_folders(folder)
 
   // Another run could otherwise leave its chart beside these counts.
-  _lock = io.lock("{folder}/")
+  _lock = io.lock(folder)
   chart_path: Path = "{folder}/growth.svg"
   csv_path: Path = "{folder}/growth.csv"
   io.save(chart_path, chart.draw(growth))
