@@ -173,7 +173,7 @@ in the report or in growth.csv is only tested. So is handing your luggage and op
 - A lane's verdict is "none" only if no two suitcases weigh the same.
 - Looking for luck changes no step of any lane's recording.
 - Suitcases of the same weight each get a badge number, and one that arrived later gets a higher one.
-- A run that refuses its luggage, with exit code 2, writes and removes no file.
+- A run that refuses its luggage or options, with exit code 2, writes and removes no file.
 - Rearranging never loses, repeats or alters a suitcase. Sorted is lightest first and reversed is
   heaviest first, and both keep equal weights in the order given. Which shuffle a seed picks is only
   tested.

@@ -180,6 +180,11 @@ fn run(options: Options) {
 }
 
 fn main() -> u8 {
+  // A run that's refused for its options leaves the folder as it was too.
+  claim if result == 2 { save_pictures never called }
+  claim if result == 2 { save_growth never called }
+  claim never uses files except [files.read, save_pictures, save_growth]
+
   options = cli.read<Options>("suitcases", reject_repeats: true) catch e { return cli.report(e) }
   run(options) catch failure {
     return io.report(failure.exit_code, "suitcases: {system.unquoted_line(failure.message)}")
