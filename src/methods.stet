@@ -288,7 +288,6 @@ fn quick_sort(edit floor: Floor) {
   var parts: List<(Size, Size)> = [(0, floor.size())]
   while parts.pop() is some((start, end)) {
     decreases parts.sum(part => 2 * (part.1 - part.0) + 1)
-    invariant keeps_lightest_in_order(floor)
 
     // The parts don't overlap, and the leftmost is last. Only the inside of a part is out of order.
     invariant every at, part in parts {

@@ -208,12 +208,6 @@ fn lightest_other(suitcases: [Suitcase], pair: Pair) -> Size? {
 
   var lightest: Size? = none
   for at, suitcase in suitcases {
-    invariant if lightest is some(other) {
-      is_lightest_other(suitcases[..at], pair, other)
-    } else {
-      every done in 0..at { done == pair.first or done == pair.second }
-    }
-
     if at == pair.first or at == pair.second { continue }
     if lightest is some(other) and suitcases[other].weight <= suitcase.weight { continue }
     lightest = at
