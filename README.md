@@ -192,7 +192,7 @@ in the report or in growth.csv is only tested. So is handing your luggage and op
   an operation is seen to start, and that the tags, places, verdicts and examples are true of what's
   played. It needs python3.
 - That all of that can really be seen. test/look.py compares Chromium's pixels with what watch.py
-  expects, at sampled moments of four pictures: each suitcase has to be solid, uncovered, inside its
+  expects, at sampled moments of five pictures: each suitcase has to be solid, uncovered, inside its
   cell and legible, and the counters and lights have to agree. Only a lucky verdict may be amber,
   and only an untested one gray. It's skipped if there's no Chromium. No other browser is tested.
 - That a picture fits the window or scrolls, as it should, and that names in many alphabets are no
