@@ -29,11 +29,14 @@ Box = collections.namedtuple("Box", "left top right bottom")
 
 
 def race(suitcases, methods=()):
-    """Gives the owners and weights as CSV, where a name may hold a colon."""
+    """Only a name in a file may hold a colon, and only one in an argument may hold a semicolon."""
+    command = [os.environ["PROGRAM"], *(f"--method={method}" for method in methods)]
+    if any(";" in owner for owner, _ in suitcases):
+        subprocess.check_output([*command, "--", *(f"{owner}:{weight}" for owner, weight in suitcases)])
+        return
     rows = io.StringIO()
     csv.writer(rows).writerows(suitcases)
-    command = [os.environ["PROGRAM"], "--file=-", *(f"--method={method}" for method in methods)]
-    subprocess.check_output(command, input=rows.getvalue().encode())
+    subprocess.check_output([*command, "--file=-"], input=rows.getvalue().encode())
 
 
 def scrambled(count):
@@ -112,7 +115,9 @@ def check_captions(tab, name):
 def check_names(tab):
     generator = random.Random(1)
     mixed = ["".join(generator.choices(LETTERS, k=generator.randint(2, 12))) for _ in range(300)]
-    check_tags(tab, [letter * count for letter in LETTERS for count in range(1, 13)] + mixed)
+    names = [letter * count for letter in LETTERS for count in range(1, 13)] + mixed
+    check_tags(tab, [name for name in names if ";" not in name])
+    check_tags(tab, [name for name in names if ";" in name and ":" not in name])
     for letter, count in itertools.product(["O", "W", "n", "%", "Ш", "ლ", "—", "❤️"], range(4, 12)):
         check_captions(tab, letter * count)
 
