@@ -48,13 +48,15 @@ options without a value may be repeated.
 
 A file needs a comma between owner and weight, and decimal points. A row with a semicolon in its first
 cell is refused, even in quotes, since `Ana;12,5` could mean 12.5 kg or 5 kg. A name in an argument may
-hold semicolons. If the file has a heading, it must read `owner,weight`.
+hold semicolons. No other separator is noticed, so `Ana|12,5` is read as "Ana|12" of 5 kg. If the file
+has a heading, it must read `owner,weight`.
 
 It exits with 2 for bad options or luggage, and leaves the folder alone. It exits with 3 if it can't
 save or print.
 
-A run that's interrupted, as by Ctrl-C or a full disk, keeps the old pictures that it hasn't yet
-replaced. The folder may then hold pictures of two runs, and running the command again mends it.
+Each picture is replaced whole. A run that's interrupted, as by Ctrl-C or a full disk, keeps the old
+pictures that it hasn't yet replaced. The folder may then hold pictures of two runs, and running the
+command again mends it.
 
 Six to sixteen suitcases suit a projector. Your own luggage has no limit, but the picture grows with the
 work: 100 suitcases make 2 MB, 1,000 make 170 MB, and `--make 1024 --order reversed` makes 340 MB.
@@ -64,6 +66,9 @@ work: 100 suitcases make 2 MB, 1,000 make 170 MB, and `--make 1024 --order rever
 Two suitcases light up yellow while they're compared. A pale band covers the part of the belt that's
 being sorted. Purple badges number equal weights in the order that they arrived, and at the finish,
 a pair that traded order lights up pink. A swap counts as two moves, and the least work wins.
+
+Under "Equal weights", the report says "reordered" or "kept in order", or "none" if no two suitcases weigh
+the same. That is only about this luggage, so a method that kept the order here may not keep it elsewhere.
 
 A long name is cut short on its tag, and its tooltip has all of it. Names that would be cut to the
 same tag show both ends instead, as in "Passe…er 11 passed Passe…er 10", or are shown whole if they
@@ -134,10 +139,13 @@ The sizes are those of 4, 8, 16… that are below N, and then N, which is from 1
 `--make` would count with that size, order and seed. Without `--order`, it covers all three orders. It
 can't be given with suitcases, `--file`, `--make`, `--steps`, `--luck`, `--beat` or `--once`.
 
-growth.svg is a still chart, with a panel for each order and a line for each method, all on one scale.
-Lines that run together are striped in their colors, and dots that meet are sliced. growth.csv has a
-line of `order,suitcases,method,comparisons,moves` for each method of each row. Both go in the `-o`
-folder, and are saved as pictures are. `--growth` leaves a race's files alone, and a race leaves these.
+growth.svg is a still chart that fits itself to the window, with a panel for each order and a line for
+each method. The panels share one scale, which is linear and starts at zero. Labels never overlap or get
+cut off. Lines that run together are striped in their colors, and dots that meet are sliced.
+
+growth.csv has a line of `order,suitcases,method,comparisons,moves` for each method of each row. Both
+files go in the `-o` folder, and are saved as pictures are. `--growth` leaves a race's files alone, and a
+race leaves these.
 
 ## What's proved and what's tested
 
