@@ -1,13 +1,32 @@
 // These tests run the real main on a simulated machine.
 import server/scenarios { CommandResult, check_concurrent, read_file, run_command, write_file }
 
-fn with_tool(scene: fn()) {
+pub fn with_tool(scene: fn()) {
   files = [("class.csv", "owner,weight\nAna,12\nBen,12\nCy,7.5\n".bytes)]
   scenarios.run(main, autostart: false, files: files, scene)
 }
 
-fn refusal(message: Str) -> CommandResult {
-  CommandResult { exit_code: 2, stderr: "suitcases: {message}\n" }
+pub fn saved(path: Str) -> Text { read_file(path) else panic("{path} wasn't saved") }
+
+// The race and then each method's example, or none for one that isn't there.
+pub fn pictures(folder: Str) -> List<Text?> {
+  names: List<Text> = ["race"] + Method.all.map(method => "{method.name}-example")
+  names.map(name => read_file("{folder}/{name}.svg"))
+}
+
+pub fn growth_files(folder: Str) -> List<Text?> {
+  [read_file("{folder}/growth.svg"), read_file("{folder}/growth.csv")]
+}
+
+// Expects both commands to print the same report, and to save the same pictures.
+pub fn expect_same_race(one: Str, other: Str) {
+  with_tool(() => {
+    expected = run_command("{one} --steps")
+    expected_pictures = pictures("race")
+    expect expected.exit_code == 0 and run_command("Zed:1").exit_code == 0
+    expect run_command("{other} --steps") == expected
+    expect pictures("race") == expected_pictures
+  })
 }
 
 test "arguments, a file and standard input give the same luggage" with scenarios {
@@ -19,25 +38,6 @@ test "arguments, a file and standard input give the same luggage" with scenarios
   })
 }
 
-test "bad luggage is refused with the reason" with scenarios {
-  with_tool(() => {
-    expect run_command("Ana:12 Ben")
-      == refusal("suitcase 2: write a suitcase as OWNER:WEIGHT, such as Ana:12.5")
-    expect run_command("-f lost.csv") == refusal("\"lost.csv\": no such file or folder")
-    expect run_command("-f -", input: "owner,weight\n") == refusal("the file has no suitcases")
-    expect run_command("-f -", input: [0xff]) == refusal("the file isn't UTF-8 text")
-    expect run_command("-f -", input: "\"Ana,12").exit_code == 2
-  })
-}
-
-test "the luggage has to come from exactly one place" with scenarios {
-  arguments = each("", "Ana:12 --file class.csv")
-  with_tool(() => {
-    refused = run_command(arguments)
-    expect refused.exit_code == 2 and refused.stderr.contains("give either suitcases")
-  })
-}
-
 test "the chosen methods race in the order given, once each" with scenarios {
   with_tool(() => {
     expect run_command("Ana:3 Ben:1 Cy:2 -m merge -m quick -m merge").stdout.starts_with("""
@@ -45,7 +45,6 @@ test "the chosen methods race in the order given, once each" with scenarios {
       2nd    Merge sort            3     10  none
       1st    Quick sort            2      4  none
       """)
-    expect run_command("Ana:3 -m bubble").exit_code == 2
   })
 }
 
@@ -82,8 +81,6 @@ test "only the method that reordered equal weights is accused, with an example" 
       """
   })
 }
-
-fn saved(path: Str) -> Text { read_file(path) else panic("{path} wasn't saved") }
 
 test "the race is saved, with each suitcase drawn once in each lane" with scenarios {
   with_tool(() => {
@@ -170,7 +167,6 @@ test "--beat sets the speed, and --once stops at the finish" with scenarios {
     expect saved("race/race.svg").contains(`dur="9.600s" repeatCount="indefinite"`)
     expect run_command("A:2 B:1 -m selection --beat 2s --once").exit_code == 0
     expect saved("race/race.svg").contains(`dur="32.000s" fill="freeze"`)
-    expect run_command("A:2 B:1 --beat 0s").exit_code == 2
   })
 }
 
@@ -215,12 +211,6 @@ test "two runs at once leave one's race with its own examples" with scenarios {
   with_tool(() => check_concurrent("{luggage[first]} -m heap", "{luggage[second]} -m heap"))
 }
 
-// The race and then each method's example, or none for one that isn't there.
-fn pictures(folder: Str) -> List<Text?> {
-  names: List<Text> = ["race"] + Method.all.map(method => "{method.name}-example")
-  names.map(name => read_file("{folder}/{name}.svg"))
-}
-
 test "an interrupted run keeps what it hasn't replaced, and a second mends it" with scenarios {
   set_time_limit(120s)
 
@@ -237,35 +227,6 @@ test "an interrupted run keeps what it hasn't replaced, and a second mends it" w
     expect run_command(command).exit_code == 0
     expect pictures("race") == finished
   })
-}
-
-// Expects this refusal, and that the pictures of an earlier race are left as they were. The input
-// is in given.csv too.
-fn expect_refused(arguments: Str, message: Str, input: Str = "") {
-  with_tool(() => {
-    write_file("given.csv", input)
-    expect run_command("-f class.csv").exit_code == 0
-    earlier = pictures("race")
-    expect run_command(arguments, input: input) == refusal(message)
-    expect pictures("race") == earlier
-  })
-}
-
-test "a list that's typed as one argument is refused" with scenarios {
-  (arguments, number) =
-    each(("Ana:12,Ben:7", 1), ("'Ana:12 Ben:7'", 1), ("Cy:3 'Ana:12 Ben:heavy'", 2))
-  expect_refused(
-    arguments,
-    "suitcase {number}: give one suitcase per argument, such as Ana:12 Ben:7",
-  )
-}
-
-test "a name of blank braille cells is refused, in an argument or a file" with scenarios {
-  (arguments, input, place) = each(
-    ("Ana:12 \u{2800}:7", "", "suitcase 2"),
-    ("-f -", "Ana,12\n\u{2800} \u{200b}\u{2800},7\n", "line 2"),
-  )
-  expect_refused(arguments, "{place}: the owner's name is blank", input)
 }
 
 test "a file's names may hold a colon, or a blank braille cell beside a letter" with scenarios {
@@ -328,17 +289,6 @@ test "a file can be shuffled, even by the largest seed" with scenarios {
   })
 }
 
-// Expects both commands to print the same report, and to save the same pictures.
-fn expect_same_race(one: Str, other: Str) {
-  with_tool(() => {
-    expected = run_command("{one} --steps")
-    expected_pictures = pictures("race")
-    expect expected.exit_code == 0 and run_command("Zed:1").exit_code == 0
-    expect run_command("{other} --steps") == expected
-    expect pictures("race") == expected_pictures
-  })
-}
-
 test "rearranged luggage races just as if it had been given in its new order" with scenarios {
   (options, new_order) = each(
     ("--seed 7", "Ana:5 Bo:9 Cy:5 Di:2"),
@@ -347,31 +297,6 @@ test "rearranged luggage races just as if it had been given in its new order" wi
     ("--order shuffled --seed 7", "Di:2 Cy:5 Ana:5 Bo:9"),
   )
   expect_same_race("Ana:5 Bo:9 Cy:5 Di:2 {options}", new_order)
-}
-
-test "an error numbers suitcases as they were given" with scenarios {
-  arguments = "Ana:9 ' :1' Cy:5 --order {each("shuffled", "sorted", "reversed")}"
-  expect_refused(arguments, "suitcase 2: the owner's name is blank")
-}
-
-// Expects a refusal that names this option, and that the folder is left as it was.
-fn expect_option_refused(arguments: Str, option: Str) {
-  with_tool(() => {
-    expect run_command("-f class.csv -m heap").exit_code == 0
-    earlier = pictures("race")
-    refused = run_command(arguments)
-    expect refused.exit_code == 2 and refused.stdout == "" and refused.stderr.contains(option)
-    expect pictures("race") == earlier and growth_files("race").all(file => file is none)
-  })
-}
-
-test "a bad seed is refused, whether or not anything is shuffled" with scenarios {
-  seed = each("0", "-1", "2147483647", "1.5", "lucky", "99999999999999999999")
-  expect_option_refused("Ana:1 --seed={seed} {each("", "--order shuffled")}", "--seed")
-}
-
-test "a bad order is refused" with scenarios {
-  expect_option_refused("Ana:1 --order {each("backward", "''", "")}", "--order")
 }
 
 test "--make races shuffled bags" with scenarios {
@@ -421,20 +346,6 @@ test "made bags race just as if they had been typed" with scenarios {
     ("--make 4 --order shuffled --seed 7", "'Bag 4:4' 'Bag 3:3' 'Bag 1:1' 'Bag 2:2'"),
   )
   expect_same_race(made, typed)
-}
-
-test "a bad number of bags is refused" with scenarios {
-  count = each("0", "1025", "-3", "2.5", "many", "", "99999999999999999999")
-  option = each("--make", "--growth")
-  expect_option_refused("{option} {count}", option)
-}
-
-test "--make is refused beside other luggage" with scenarios {
-  expect_option_refused("--make 4 {each("Ana:12", "-f class.csv")}", "--make")
-}
-
-fn growth_files(folder: Str) -> List<Text?> {
-  [read_file("{folder}/growth.svg"), read_file("{folder}/growth.csv")]
 }
 
 test "--growth tabulates the work for each order and size" with scenarios {
@@ -508,13 +419,6 @@ test "growth.csv has the counts that each race reports" with scenarios {
     expect run_command("--growth 11 {options}").exit_code == 0
     expect saved("race/growth.csv") == expected
   })
-}
-
-test "--growth is refused beside luggage, or an option that's only for a race" with scenarios {
-  other =
-    each("Ana:12", "--file class.csv", "--make 4", "--steps", "--luck", "--beat 600ms", "--once")
-  named = if other == "Ana:12" { "suitcases," } else { other.cut(' ').0 }
-  expect_option_refused("--growth 16 {other}", each("--growth", named))
 }
 
 test "--growth and a race leave each other's files alone" with scenarios {
@@ -848,14 +752,6 @@ test "--luck says that a lane wasn't tested if nothing is lighter than the tie" 
   })
 }
 
-test "a file with semicolons is refused, at the first row that has one" with scenarios {
-  (input, line) =
-    each(("Ana;12,5\nBo;7,5\nCy;9,25\n", 1), ("owner,weight\nAna,12\nBo;7\nCy,heavy\n", 3))
-  message =
-    "line {line}: use a comma between owner and weight, and a decimal point, such as Ana,12.5"
-  expect_refused("-f {each("-", "given.csv")} -m heap", message, input)
-}
-
 test "a name in an argument may hold a semicolon" with scenarios {
   with_tool(() => {
     expect run_command("'Ben;Jr:9' -m heap").exit_code == 0
@@ -863,40 +759,9 @@ test "a name in an argument may hold a semicolon" with scenarios {
   })
 }
 
-test "an option with a value is refused if it's given twice, in any form" with scenarios {
-  (arguments, option) = each(
-    ("-f class.csv --file given.csv", "--file"),
-    ("-f class.csv -f class.csv", "--file"),
-    ("-f - -fclass.csv", "--file"),
-    ("--make 4 --make 5", "--make"),
-    ("--growth 4 --growth=4", "--growth"),
-    ("--make 6 --order sorted --order reversed", "--order"),
-    ("--seed 1 Ana:1 --seed 1", "--seed"),
-    ("Ana:1 -o other -o race", "--out"),
-    ("Ana:1 --out=race -o race", "--out"),
-    ("Ana:1 --beat 1s --once --beat 2s", "--beat"),
-  )
-  expect_refused(arguments, "{option} was given twice (see --help)", "Cy,12\nDi,3\n")
-}
-
 test "-m and the options without a value may be repeated" with scenarios {
   option = each("-m heap", "--method quick", "--once", "--steps", "--luck")
   expect_same_race("Di:7 Ana:12 Cy:12 {option}", "{option} Di:7 Ana:12 Cy:12 {option}")
-}
-
-test "a first row that's refused for its weight is told how a heading reads" with scenarios {
-  rule = "the weight must be a number of kilograms above 0, with at most 3 decimals"
-  (arguments, input, message) = each(
-    (
-      "-f given.csv",
-      "\nName,Weight (kg)\nAna,12\nBen,7\n",
-      "line 2: {rule}; a heading must read owner,weight",
-    ),
-    ("-f -", "Ana,heavy\n", "line 1: {rule}; a heading must read owner,weight"),
-    ("-f -", "owner,weight\nAna,heavy\n", "line 2: {rule}"),
-    ("Name:Weight", "", "suitcase 1: {rule}"),
-  )
-  expect_refused(arguments, message, input)
 }
 
 test "a race's saved paths have one slash after the folder" with scenarios {
