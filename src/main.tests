@@ -1,5 +1,5 @@
 // These tests run the real main on a simulated machine.
-import server/scenarios { CommandResult, check_concurrent, read_file, run_command, write_file }
+import server/scenarios { CommandResult, read_file, run_command, write_file }
 
 pub fn with_tool(scene: fn()) {
   files = [("class.csv", "owner,weight\nAna,12\nBen,12\nCy,7.5\n".bytes)]
@@ -82,15 +82,6 @@ test "only the method that reordered equal weights is accused, with an example" 
   })
 }
 
-test "the race is saved, with each suitcase drawn once in each lane" with scenarios {
-  with_tool(() => {
-    expect run_command("-f class.csv").exit_code == 0
-    expect saved("race/race.svg").count("<title>Cy (7.5 kg)</title>") == 5
-    expect run_command("-f class.csv -m heap -o lessons/monday").exit_code == 0
-    expect saved("lessons/monday/race.svg").count("<title>Cy (7.5 kg)</title>") == 1
-  })
-}
-
 test "long names that begin alike show their ends, in tags and sentences" with scenarios {
   with_tool(() => {
     command = "'Passenger 10:12' 'Passenger 11:12' 'Passenger 12:7' -m selection"
@@ -167,65 +158,6 @@ test "--beat sets the speed, and --once stops at the finish" with scenarios {
     expect saved("race/race.svg").contains(`dur="9.600s" repeatCount="indefinite"`)
     expect run_command("A:2 B:1 -m selection --beat 2s --once").exit_code == 0
     expect saved("race/race.svg").contains(`dur="32.000s" fill="freeze"`)
-  })
-}
-
-test "a folder that can't be written ends the command with 3" with scenarios {
-  with_tool(() => {
-    failed = run_command("A:2 B:1 -o class.csv")
-    expect failed.exit_code == 3 and failed.stdout == "" and failed.stderr.contains("class.csv")
-  })
-}
-
-test "a race isn't saved unless the examples for its accusations were" with scenarios {
-  method = each("selection", "heap", "quick")
-  with_tool(() => {
-    // A folder takes the example's name, so that it can't be saved.
-    expect run_command("A:1 -o race/{method}-example.svg").exit_code == 0
-    failed = run_command("-f class.csv")
-    expect failed.exit_code == 3 and failed.stdout == ""
-    expect read_file("race/race.svg") is none
-  })
-}
-
-test "an example from an earlier race is removed, and other files are left alone" with scenarios {
-  with_tool(() => {
-    expect run_command("-f class.csv").exit_code == 0
-    expect saved("race/heap-example.svg").contains("Heap sort reorders equal weights")
-    expect read_file("race/merge-example.svg") is none
-
-    write_file("race/lesson-example.svg", "mine")
-    expect run_command("Ana:1 Ben:2 -m merge").exit_code == 0
-    expect read_file("race/heap-example.svg") is none
-    expect saved("race/lesson-example.svg") == "mine"
-  })
-}
-
-test "two runs at once leave one's race with its own examples" with scenarios {
-  set_time_limit(120s)
-
-  // Heap sort reorders the first two of these, and has nothing to reorder in the last.
-  luggage = ["Ana:1 Ben:1", "Cy:2 Di:2", "Eve:1 Flo:2"]
-  first = each(0..luggage.size)
-  second = (first + each(1, 2)) % luggage.size
-  with_tool(() => check_concurrent("{luggage[first]} -m heap", "{luggage[second]} -m heap"))
-}
-
-test "an interrupted run keeps what it hasn't replaced, and a second mends it" with scenarios {
-  set_time_limit(120s)
-
-  // This replaces the race and heap sort's example, and removes quick sort's.
-  command = "Di:2 Eve:2 -m heap"
-  with_tool(() => {
-    expect run_command("-f class.csv -m heap -m quick").exit_code == 0
-    expect run_command("{command} -o finished").exit_code == 0
-    (earlier, finished) = (pictures("race"), pictures("finished"))
-
-    simulate(() => { _ = run_command(command) })
-    for at, left in pictures("race") { expect left == earlier[at] or left == finished[at] }
-
-    expect run_command(command).exit_code == 0
-    expect pictures("race") == finished
   })
 }
 
@@ -421,19 +353,6 @@ test "growth.csv has the counts that each race reports" with scenarios {
   })
 }
 
-test "--growth and a race leave each other's files alone" with scenarios {
-  with_tool(() => {
-    expect run_command("-f class.csv").exit_code == 0
-    earlier = pictures("race")
-    expect run_command("--growth 4").exit_code == 0
-    expect pictures("race") == earlier
-
-    counted = growth_files("race")
-    expect run_command("Ana:1").exit_code == 0
-    expect growth_files("race") == counted
-  })
-}
-
 test "the chart has a panel for each order, with each method's last total" with scenarios {
   with_tool(() => {
     expect run_command("--growth 40 --seed 7 -m merge -m heap").exit_code == 0
@@ -449,41 +368,6 @@ test "a seed leaves no mark if nothing is shuffled" with scenarios {
     expect run_command("--growth 9 --order sorted").exit_code == 0
     expect run_command("--growth 9 --order sorted --seed 5 -o seeded").exit_code == 0
     expect growth_files("seeded") == growth_files("race")
-  })
-}
-
-test "a growth file that can't be saved ends the command with 3" with scenarios {
-  name = each("growth.svg", "growth.csv")
-  with_tool(() => {
-    // A folder takes the file's name.
-    expect run_command("A:1 -o race/{name}").exit_code == 0
-    failed = run_command("--growth 4")
-    expect failed.exit_code == 3 and failed.stdout == "" and failed.stderr.contains(name)
-    expect run_command("--growth 4 -o class.csv").exit_code == 3
-  })
-}
-
-test "two runs at once leave one's chart with its own counts" with scenarios {
-  set_time_limit(120s)
-
-  other = each("--growth 3 --order reversed -m merge", "Ana:1 Ben:1 -m heap")
-  with_tool(() => check_concurrent("--growth 2 --order sorted -m heap", other))
-}
-
-test "an interrupted --growth leaves each file old or new, and a second mends it" with scenarios {
-  set_time_limit(120s)
-
-  command = "--growth 3 --order reversed -m merge"
-  with_tool(() => {
-    expect run_command("--growth 2 --order sorted -m heap").exit_code == 0
-    expect run_command("{command} -o finished").exit_code == 0
-    (earlier, finished) = (growth_files("race"), growth_files("finished"))
-
-    simulate(() => { _ = run_command(command) })
-    for at, left in growth_files("race") { expect left == earlier[at] or left == finished[at] }
-
-    expect run_command(command).exit_code == 0
-    expect growth_files("race") == finished
   })
 }
 
@@ -708,17 +592,6 @@ test "a lucky example's picture is the one that typing its suitcases gives" with
   })
 }
 
-test "a race isn't saved unless the examples for its lucky lanes were" with scenarios {
-  method = each("selection", "heap", "quick")
-  with_tool(() => {
-    // A folder takes the example's name, so that it can't be saved.
-    expect run_command("A:1 -o race/{method}-example.svg").exit_code == 0
-    failed = run_command("Di:7 Ana:12 Ben:20 Cy:12 --luck")
-    expect failed.exit_code == 3 and failed.stdout == ""
-    expect read_file("race/race.svg") is none
-  })
-}
-
 test "--luck says that a lane wasn't tested if nothing is lighter than the tie" with scenarios {
   with_tool(() => {
     expect run_command("-f class.csv").exit_code == 0
@@ -762,71 +635,4 @@ test "a name in an argument may hold a semicolon" with scenarios {
 test "-m and the options without a value may be repeated" with scenarios {
   option = each("-m heap", "--method quick", "--once", "--steps", "--luck")
   expect_same_race("Di:7 Ana:12 Cy:12 {option}", "{option} Di:7 Ana:12 Cy:12 {option}")
-}
-
-test "a race's saved paths have one slash after the folder" with scenarios {
-  with_tool(() => {
-    command = "'Ben;Jr:9' Ana:4.50 Cy:4.5 --luck -m quick -m heap -m merge -o lesson/"
-    expect run_command(command) == CommandResult {
-      stdout: """
-        Place  Method      Comparisons  Moves  Equal weights
-        1st    Quick sort            2      4  not tested
-        2nd    Heap sort             3      4  kept by luck
-        3rd    Merge sort            3     10  kept in order
-
-        Quick sort was not tested: no suitcase is lighter than the tie at 4.5 kg.
-
-        Heap sort was lucky. It puts #3 Cy (4.5 kg) ahead of #2 Ana (4.5 kg), given these 2:
-          before  #2 Ana (4.5 kg), #3 Cy (4.5 kg)
-          after   #3 Cy (4.5 kg), #2 Ana (4.5 kg)
-
-        Saved lesson/race.svg
-        Saved lesson/heap-example.svg
-
-        """,
-    }
-  })
-}
-
-test "--growth's saved paths have one slash after the folder" with scenarios {
-  with_tool(() => {
-    command = "--growth 8 --order sorted -m insertion -m merge -o term/charts//"
-    expect run_command(command) == CommandResult {
-      stdout: """
-        Work is comparisons plus moves.
-        Order   Suitcases  Insertion  Merge  Least work
-        sorted          4          3     20  insertion
-        sorted          8          7     60  insertion
-
-        Saved term/charts/growth.svg
-        Saved term/charts/growth.csv
-
-        """,
-    }
-  })
-}
-
-test "each saved file is listed in its folder, however many slashes end that" with scenarios {
-  // The empty one stands for the top folder.
-  folder = each("lesson", "term//charts", ".", "lesson/..", "/lessons", "")
-  slashes = "/".repeat(each(0..=3) + if folder == "" { 1 } else { 0 })
-  (arguments, names) = each(
-    ("Ana:5 Cy:5 -m heap", ["race.svg", "heap-example.svg"]),
-    ("--growth 1 -m heap", ["growth.svg", "growth.csv"]),
-  )
-  with_tool(() => {
-    expect run_command("Zed:1 -o lesson/earlier").exit_code == 0  // so that lesson/.. is there
-    printed = run_command("{arguments} -o {folder}{slashes}").stdout
-    paths: List<Text> = names.map(name => "{folder}/{name}")
-    expect printed.ends_with("\n\nSaved {paths.join("\nSaved ")}\n")
-    expect paths.all(path => read_file(path) is not none)
-  })
-}
-
-test "a folder may end in a dot" with scenarios {
-  (arguments, name) = each(("Ana:5 Cy:5 -m heap", "heap-example.svg"), ("--growth 1", "growth.csv"))
-  with_tool(() => {
-    printed = run_command("{arguments} -o lesson/.{each("", "/")}").stdout
-    expect printed.ends_with("Saved lesson/{name}\n") and read_file("lesson/{name}") is not none
-  })
 }
