@@ -132,6 +132,7 @@ test "a semicolon in the first cell is reported ahead of the row's other faults"
     `"Lee, Jo";"12,5"`,
     `Ana;"12,5"`,
     `Ana;12,"5`,
+    `Lee "Jo, Jr";12,5`,
   )
   (before, line) = each(("", 1), ("\u{feff}", 1), ("owner,weight\r\n\r\nBo,\"7\n\"\n\n", 6))
   expect from_csv("{before}{row}\nCy,heavy\n") fails InvalidSuitcase {
@@ -148,6 +149,14 @@ test "a semicolon hides no fault of an earlier row, or of a row with a sound fir
 
   expect from_csv("Ana,1\nBo,7;5") fails InvalidSuitcase { place: "line 2", problem: :bad_weight }
   expect from_csv(each("\"Ana,12\nBo;7,5", `Ana,"12";5`)) fails csv.ParseError { line: 1, .. }
+}
+
+test "a row with bad quotes is only searched for a semicolon on its first line" {
+  expect from_csv("\"Ana\n;12\"x,5") fails csv.ParseError { kind: :text_after_quote, .. }
+}
+
+test "a separator other than a semicolon is taken for part of the name" {
+  expect from_csv("Ana|12,5") == [Suitcase { owner: "Ana|12", weight: 5 }]
 }
 
 type Piece = letter | digit | comma | semicolon | quote | line_feed | carriage_return

@@ -57,6 +57,24 @@ test "--growth takes one order, and the chosen methods once each" with scenarios
   })
 }
 
+test "--growth 1 has one row for each order, in which every method ties" with scenarios {
+  with_tool(() => {
+    expect run_command("--growth 1") == CommandResult {
+      stdout: """
+        Work is comparisons plus moves.
+        Order     Suitcases  Insertion  Selection  Merge  Heap  Quick  Least work
+        shuffled          1          0          0      0     0      0  insertion, selection, merge, heap, quick
+        sorted            1          0          0      0     0      0  insertion, selection, merge, heap, quick
+        reversed          1          0          0      0     0      0  insertion, selection, merge, heap, quick
+
+        Saved race/growth.svg
+        Saved race/growth.csv
+
+        """,
+    }
+  })
+}
+
 test "growth.csv has the counts that each race reports" with scenarios {
   options = each("", "--seed 2147483646 -m quick -m heap")
   with_tool(() => {

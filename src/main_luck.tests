@@ -202,6 +202,40 @@ test "a lane is only called untested with --luck" with scenarios {
   })
 }
 
+test "with --steps, an untested lane's steps come ahead of the scoreboard" with scenarios {
+  with_tool(() => {
+    command = "Ana:5 Cy:5 --luck --steps --luck -m quick -m heap -m insertion"
+    expect run_command(command) == CommandResult {
+      stdout: """
+        Comparisons  Moves  Quick sort
+                  1      0  compare Ana (5 kg) with Cy (5 kg)
+
+        Comparisons  Moves  Heap sort
+                  1      0  compare Cy (5 kg) with Ana (5 kg)
+                  1      2  swap Ana (5 kg) with Cy (5 kg)
+
+        Comparisons  Moves  Insertion sort
+                  1      0  compare Ana (5 kg) with Cy (5 kg)
+
+        Place  Method          Comparisons  Moves  Equal weights
+        1st    Quick sort                1      0  not tested
+        3rd    Heap sort                 1      2  reordered
+        1st    Insertion sort            1      0  kept in order
+
+        Quick sort was not tested: no suitcase is lighter than the tie at 5 kg.
+
+        Heap sort put #2 Cy (5 kg) ahead of #1 Ana (5 kg). It does so with just these 2:
+          before  #1 Ana (5 kg), #2 Cy (5 kg)
+          after   #2 Cy (5 kg), #1 Ana (5 kg)
+
+        Saved race/race.svg
+        Saved race/heap-example.svg
+
+        """,
+    }
+  })
+}
+
 test "heap sort can be lucky where selection and quick sort can't" with scenarios {
   with_tool(() => {
     expect run_command("Ben:9 Ana:5 Cy:5 --luck -m selection -m heap -m quick").stdout == """

@@ -11,6 +11,27 @@ test "arguments, a file and standard input give the same luggage" with scenarios
   })
 }
 
+test "standard input may have a byte order mark, a heading, quotes and blank rows" with scenarios {
+  with_tool(() => {
+    rows = "\u{feff}Owner, Weight\r\n\"Lee, Jo\",9.5\r\n,\r\n\r\nZoë, 9.500\r\nAl,0.001"
+    expect run_command("-f - -m heap -m insertion", input: rows) == CommandResult {
+      stdout: """
+        Place  Method          Comparisons  Moves  Equal weights
+        2nd    Heap sort                 3      6  reordered
+        1st    Insertion sort            3      4  kept in order
+
+        Heap sort put #2 Zoë (9.5 kg) ahead of #1 Lee, Jo (9.5 kg). It does so with just these 2:
+          before  #1 Lee, Jo (9.5 kg), #2 Zoë (9.5 kg)
+          after   #2 Zoë (9.5 kg), #1 Lee, Jo (9.5 kg)
+
+        Saved race/race.svg
+        Saved race/heap-example.svg
+
+        """,
+    }
+  })
+}
+
 test "a file's names may hold a colon, or a blank braille cell beside a letter" with scenarios {
   with_tool(() => {
     write_file("class.csv", "Dr. No: Jr,12\nA\u{2800}B,7\n")
@@ -135,4 +156,27 @@ test "rearranged luggage races just as if it had been given in its new order" wi
     ("--order shuffled --seed 7", "Di:2 Cy:5 Ana:5 Bo:9"),
   )
   expect_same_race("Ana:5 Bo:9 Cy:5 Di:2 {options}", new_order)
+}
+
+test "a seed by itself rearranges nothing" with scenarios {
+  with_tool(() => {
+    command = "Ana:5 Bo:9 Cy:5 Di:2 --seed 7 -m selection -m merge -o lesson/."
+    expect run_command(command) == CommandResult {
+      stdout: """
+        Place  Method          Comparisons  Moves  Equal weights
+        1st    Selection sort            6      6  reordered
+        2nd    Merge sort                5     16  kept in order
+
+        Selection sort put #3 Cy (5 kg) ahead of #1 Ana (5 kg). It does so with just these 3:
+          before  #1 Ana (5 kg), #3 Cy (5 kg), #4 Di (2 kg)
+          after   #4 Di (2 kg), #3 Cy (5 kg), #1 Ana (5 kg)
+
+        Saved lesson/race.svg
+        Saved lesson/selection-example.svg
+
+        """,
+    }
+
+    expect saved("lesson/selection-example.svg").contains("Selection sort reorders equal weights")
+  })
 }

@@ -32,6 +32,11 @@ test "bad luggage is refused with the reason" with scenarios {
   expect refusal("-f -", "\"Ana,12") == "suitcases: a quote isn't closed, on line 1\n"
 }
 
+test "a file with only a heading and blank rows is refused before it's shuffled" with scenarios {
+  expect refusal("-f given.csv --order shuffled", "owner,weight\n\n,\n")
+    == "suitcases: the file has no suitcases\n"
+}
+
 test "a list that's typed as one argument is refused" with scenarios {
   (arguments, number) =
     each(("Ana:12,Ben:7", 1), ("'Ana:12 Ben:7'", 1), ("Cy:3 'Ana:12 Ben:heavy'", 2))
@@ -53,11 +58,19 @@ test "an error numbers suitcases as they were given" with scenarios {
 }
 
 test "a file with semicolons is refused, at the first row that has one" with scenarios {
-  (input, line) =
-    each(("Ana;12,5\nBo;7,5\nCy;9,25\n", 1), ("owner,weight\nAna,12\nBo;7\nCy,heavy\n", 3))
+  (input, line) = each(
+    ("Ana;12,5\nBo;7,5\nCy;9,25\n", 1),
+    ("owner,weight\nAna,12\nBo;7\nCy,heavy\n", 3),
+    ("owner,weight\n\n\"Lee, Jo\";12,5\nCy,heavy\n", 3),
+  )
   message =
     "line {line}: use a comma between owner and weight, and a decimal point, such as Ana,12.5"
   expect refusal("-f {each("-", "given.csv")} -m heap", input) == "suitcases: {message}\n"
+}
+
+test "a quote that isn't closed is reported ahead of a later row's semicolon" with scenarios {
+  expect refusal("-f given.csv", "Ana,1\n\"Bo,2\nCy;7,5\n")
+    == "suitcases: a quote isn't closed, on line 2\n"
 }
 
 test "a first row that's refused for its weight is told how a heading reads" with scenarios {

@@ -74,7 +74,7 @@ test "each saved file is listed in its folder, however many slashes end that" wi
 test "a folder may end in a dot" with scenarios {
   (arguments, name) = each(("Ana:5 Cy:5 -m heap", "heap-example.svg"), ("--growth 1", "growth.csv"))
   with_tool(() => {
-    printed = run_command("{arguments} -o lesson/.{each("", "/")}").stdout
+    printed = run_command("{arguments} -o lesson/.{each("", "/", "/.", "//./")}").stdout
     expect printed.ends_with("Saved lesson/{name}\n") and read_file("lesson/{name}") is not none
   })
 }
@@ -109,6 +109,15 @@ test "a folder that can't be written ends the command with 3" with scenarios {
   with_tool(() => {
     failed = run_command("A:2 B:1 -o class.csv")
     expect failed.exit_code == 3 and failed.stdout == "" and failed.stderr.contains("class.csv")
+  })
+}
+
+test "a file that's named as the folder is left as it was" with scenarios {
+  with_tool(() => {
+    write_file("plan.txt", "Monday: sorting\n")
+    expect run_command("Ana:2 Ben:1 -o plan.txt")
+      == CommandResult { exit_code: 3, stderr: "suitcases: \"plan.txt\": it isn't a folder\n" }
+    expect saved("plan.txt") == "Monday: sorting\n"
   })
 }
 
