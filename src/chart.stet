@@ -3,7 +3,7 @@ import markup
 import ./chart_layout { Axis, spread }
 import ./growth { Growth }
 import ./methods { Method }
-import ./ordering { Order }
+import ./starting_order { Order }
 import ./picture
 
 const style: Html = embed "chart_style.html"

@@ -1,7 +1,7 @@
 // Counts the work that each method does as the luggage grows.
 import ./luggage { BagCount, bags }
 import ./methods { Method }
-import ./ordering { Order, Seed }
+import ./starting_order { Order, Seed }
 import ./race { Lane }
 import ./tally { Tally }
 

@@ -7,7 +7,7 @@ import ./chart
 import ./growth { Growth }
 import ./luggage { BagCount, Suitcase }
 import ./methods { Method }
-import ./ordering { Order, Seed }
+import ./starting_order { Order, Seed }
 import ./picture { Pace }
 import ./race { Race }
 import ./report

@@ -106,11 +106,14 @@ test "every arrangement of up to five suitcases is sorted as the textbook does i
   every_arrangement(each(0..=5), weights => expect_like_the_textbook(method, weights))
 }
 
-test "so is longer luggage" (method: Method, weights: List<SmallWeight>) {
+test "longer luggage is sorted as the textbook does it" (
+  method: Method,
+  weights: List<SmallWeight>,
+) {
   expect_like_the_textbook(method, weights.map(weight => Int(weight)))
 }
 
-test "so is a planeload that's sorted, reversed, all equal or scrambled" {
+test "a sorted, reversed, all equal or scrambled planeload is sorted as the textbook does it" {
   stride = each(1, 100, 0, 37)
   expect_like_the_textbook(each(Method.all), List.filled_by(101, at => at * stride % 101 + 1))
 }

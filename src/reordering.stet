@@ -61,27 +61,27 @@ spec fn is_ascending(suitcases: [Size]) -> Bool {
   every at in 1..suitcases.size { suitcases[at - 1] < suitcases[at] }
 }
 
-// The example sorts some of the lane's own suitcases, by its own method.
-spec fn Example.is_made_from(self, lane: Run) -> Bool {
-  @run.method == lane.method and every at, suitcase in @kept {
-    suitcase < lane.floor.suitcases.size
-      and @run.floor.suitcases[at] == lane.floor.suitcases[suitcase]
+// The example sorts some of the original run's suitcases, by the same method.
+spec fn Example.is_made_from(self, original: Run) -> Bool {
+  @run.method == original.method and every at, suitcase in @kept {
+    suitcase < original.floor.suitcases.size
+      and @run.floor.suitcases[at] == original.floor.suitcases[suitcase]
   }
 }
 
-// And it has them in their own order.
-pub spec fn Example.is_taken_from(self, lane: Run) -> Bool {
-  @is_made_from(lane) and is_ascending(@kept)
+// The example is made from the original run, and has its suitcases in the order that they arrived.
+pub spec fn Example.is_taken_from(self, original: Run) -> Bool {
+  @is_made_from(original) and is_ascending(@kept)
 }
 
-// Returns the smallest selection of the lane's suitcases in which this pair still trades order. The
-// search could be exponential, but none of the five methods needs more than one bystander.
-pub fn reduce(lane: Run, pair: Pair) -> Example {
-  proved require trades_order(lane, pair)
-  claim result.is_taken_from(lane) and result.lane_pair() == pair
+// Returns the fewest of the run's suitcases among which this pair still trades order. The search
+// could be exponential, but none of the five methods needs more than one bystander.
+pub fn reduce(run: Run, pair: Pair) -> Example {
+  proved require trades_order(run, pair)
+  claim result.is_taken_from(run) and result.lane_pair() == pair
 
-  for count in 0..lane.floor.size() - 1 {
-    if with_bystanders(lane, pair, [pair.first, pair.second], 0, count) is some(example) {
+  for count in 0..run.floor.size() - 1 {
+    if with_bystanders(run, pair, [pair.first, pair.second], 0, count) is some(example) {
       return example
     }
   }
@@ -90,16 +90,16 @@ pub fn reduce(lane: Run, pair: Pair) -> Example {
 }
 
 // Tries each way to keep `more` suitcases as well, from `start` on.
-fn with_bystanders(lane: Run, pair: Pair, kept: [Size], start: Size, more: Size) -> Example? {
+fn with_bystanders(run: Run, pair: Pair, kept: [Size], start: Size, more: Size) -> Example? {
   proved require is_ascending(kept)
-  claim if result is some(example) { example.is_taken_from(lane) and example.lane_pair() == pair }
+  claim if result is some(example) { example.is_taken_from(run) and example.lane_pair() == pair }
 
-  if more == 0 { return try_selection(lane, pair, kept) }
-  for next in start..lane.floor.size() {
+  if more == 0 { return example_of(run, pair, kept) }
+  for next in start..run.floor.size() {
     if kept.has(next) { continue }
     var larger = copy kept
     larger.insert(kept.find_where(suitcase => suitcase > next) else kept.size, next)
-    if with_bystanders(lane, pair, larger, next + 1, more - 1) is some(example) { return example }
+    if with_bystanders(run, pair, larger, next + 1, more - 1) is some(example) { return example }
   }
 
   none
@@ -152,16 +152,16 @@ spec fn is_lightest_other(suitcases: [Suitcase], pair: Pair, other: Size) -> Boo
     }
 }
 
-// The example begins with the lane's heaviest tie, which is the pair that trades. Except for heap
-// sort, the lightest of the others follows.
-pub spec fn Example.shows_luck_of(self, lane: Run) -> Bool {
-  @is_made_from(lane)
+// The example begins with the original's heaviest tie, which is the pair that trades. Except for
+// heap sort, the lightest of the others follows.
+pub spec fn Example.shows_luck_of(self, original: Run) -> Bool {
+  @is_made_from(original)
     and @pair == Pair { first: 0, second: 1 }
-    and is_heaviest_tie(lane.floor.suitcases, @lane_pair())
-    and if lane.method is :heap {
+    and is_heaviest_tie(original.floor.suitcases, @lane_pair())
+    and if original.method is :heap {
       @kept.size == 2
     } else {
-      @kept.size == 3 and is_lightest_other(lane.floor.suitcases, @lane_pair(), @kept[2])
+      @kept.size == 3 and is_lightest_other(original.floor.suitcases, @lane_pair(), @kept[2])
     }
 }
 
@@ -219,18 +219,18 @@ fn lightest_other(suitcases: [Suitcase], pair: Pair) -> Size? {
 // Returns a few of the lane's suitcases, in an order that makes its method reorder two of them.
 // Selection and quick sort only do that for a suitcase that's lighter than the pair. If the luggage
 // has none, they'd keep it in order however it was arranged, so there's no example and no luck.
-pub fn find_luck(lane: Run) -> Example? {
-  claim if result is some(example) { example.shows_luck_of(lane) }
-  claim if lane.method is :insertion | :merge { result is none }
-  claim if result is none and lane.method is :heap { has_no_ties(lane.floor.suitcases) }
-  claim if result is none and lane.method is :selection | :quick {
-    ties_only_lightest(lane.floor.suitcases)
+pub fn find_luck(run: Run) -> Example? {
+  claim if result is some(example) { example.shows_luck_of(run) }
+  claim if run.method is :insertion | :merge { result is none }
+  claim if result is none and run.method is :heap { has_no_ties(run.floor.suitcases) }
+  claim if result is none and run.method is :selection | :quick {
+    ties_only_lightest(run.floor.suitcases)
   }
 
-  suitcases = lane.floor.suitcases
+  suitcases = run.floor.suitcases
   pair = try heaviest_tie(suitcases)
   var kept: List<Size> = [pair.first, pair.second]
-  match lane.method {
+  match run.method {
     :insertion | :merge => return none
     :heap => {}
     :selection | :quick => {
@@ -240,18 +240,20 @@ pub fn find_luck(lane: Run) -> Example? {
     }
   }
 
-  try_selection(lane, pair, kept) else panic("the method reorders these, whatever they weigh")
+  example_of(run, pair, kept) else panic("the method reorders these, whatever they weigh")
 }
 
-fn try_selection(lane: Run, pair: Pair, kept: [Size]) -> Example? {
-  run = lane.method.run(kept.map(suitcase => lane.floor.suitcases[suitcase]))
+// Sorts just these of the run's suitcases again, in this order. That's an example if the pair,
+// which has to be among them, trades order.
+fn example_of(run: Run, pair: Pair, kept: [Size]) -> Example? {
+  rerun = run.method.run(kept.map(suitcase => run.floor.suitcases[suitcase]))
   renumbered = Pair {
     first: kept.find(pair.first) else panic("the pair is always kept"),
     second: kept.find(pair.second) else panic("the pair is always kept"),
   }
 
-  if has_traded(run, renumbered) {
-    Example { kept: copy kept, run, pair: renumbered }
+  if has_traded(rerun, renumbered) {
+    Example { kept: copy kept, run: rerun, pair: renumbered }
   } else {
     none
   }

@@ -39,7 +39,7 @@ test "every arrangement of up to five suitcases gets a fair verdict" {
   every_arrangement(each(0..=5), weights => expect_a_fair_verdict(method, weights))
 }
 
-test "so does longer luggage" (method: Method, weights: List<SmallWeight>) {
+test "longer luggage gets a fair verdict" (method: Method, weights: List<SmallWeight>) {
   expect_a_fair_verdict(method, weights.map(weight => Int(weight)))
 }
 

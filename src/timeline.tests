@@ -39,7 +39,10 @@ test "no suitcase ever overlaps another, in any arrangement of four" {
   every_arrangement(4, weights => expect_no_suitcase_hidden(method, weights))
 }
 
-test "nor in longer luggage" (method: Method, weights: [SmallWeight; 9]) {
+test "no suitcase ever overlaps another, in luggage of nine" (
+  method: Method,
+  weights: [SmallWeight; 9],
+) {
   expect_no_suitcase_hidden(method, weights.map(weight => Int(weight)))
 }
 

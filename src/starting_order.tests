@@ -1,6 +1,6 @@
 import ./samples { SmallWeight, weighing }
 
-// The ticket's words, which count positions from 1.
+// The shuffle as NOTES.md gives it, which counts positions from 1.
 fn plain_shuffle(given: [Suitcase], seed: Int) -> List<Suitcase> {
   var suitcases = copy given, x = seed, position = given.size
   while position >= 2 {
