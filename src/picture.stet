@@ -1,11 +1,11 @@
 // Puts the lanes together as one animated SVG.
 import markup
 import ./animation { Playback }
+import ./example { Example }
 import ./lane_art
 import ./layout { Layout, cell_width }
 import ./panels
 import ./race { Lane, Race }
-import ./reordering { Example }
 import ./suitcase_art { fitted_text }
 import ./timeline { tick_of, ticks_per_beat }
 

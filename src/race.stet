@@ -1,19 +1,20 @@
 // A race: one lane for each method, all starting from the same luggage.
+import ./example { Example }
+import ./luck { find_luck, shows_luck }
 import ./luggage { Suitcase }
 import ./markings { Marking, mark_all }
 import ./methods { Method, Run }
-import ./reordering {
-  Example, Pair, find_luck, find_trade, has_no_ties, heaviest_tie, is_tie, reduce,
-  ties_only_lightest, trades_order,
-}
+import ./reordering { find_trade, reduce }
 import ./tally { Tally, running_tallies }
+import ./ties { Pair, has_no_ties, heaviest_tie, is_tie, ties_only_lightest, trades_order }
 
 // What became of equal weights in a lane.
 pub type Verdict =
   | no_ties
   | kept_in_order
   | kept_by_luck(Example)
-  | not_tested(Pair)  // no suitcase is lighter than this tie, so the method couldn't reorder it
+  // no suitcase is lighter than this tie, so the method couldn't reorder it
+  | not_tested(Pair)
   | reordered(Example)
 
 pub fn Verdict.example(self) -> read Example? {
@@ -35,7 +36,7 @@ pub type Lane {
   } else {
     every pair: Pair { not trades_order(@run, pair) }
   }
-  claim if @verdict is :kept_by_luck(example) { example.shows_luck_of(@run) }
+  claim if @verdict is :kept_by_luck(example) { shows_luck(example, @run) }
   claim if @verdict is :not_tested(tie) {
     @run.method is :selection | :quick
       and is_tie(@run.floor.suitcases, tie.first, tie.second)

@@ -1,9 +1,10 @@
 // What the command prints, and the growth table as a spreadsheet.
 import unicode
+import ./example { Example }
 import ./floor { Spot }
 import ./growth { Growth }
 import ./race { Lane, Race }
-import ./reordering { Example, Pair }
+import ./ties { Pair }
 
 // A lane that kept the order proves nothing about other luggage, so it isn't called stable.
 fn verdict(lane: Lane) -> Str {
