@@ -1,8 +1,13 @@
 import ./methods { Method }
 import ./reordering { find_trade }
 import ./samples { SmallWeight, every_arrangement, weighing }
+import ./ties { heaviest_tie }
 
-fn luck_of(method: Method, weights: [Int]) -> Example? { find_luck(method.run(weighing(weights))) }
+fn luck_of(method: Method, weights: [Int]) -> Example? {
+  run = method.run(weighing(weights))
+  :kept_by_luck(example) = judge_luck(run, try heaviest_tie(run.floor.suitcases)) else return none
+  example
+}
 
 test "a lucky example has the first two of the heaviest tie, and then the first of the lightest" {
   weights = [4, 9, 2, 7, 4, 7, 2, 7]

@@ -1,28 +1,12 @@
 // A race: one lane for each method, all starting from the same luggage.
-import ./example { Example }
-import ./luck { find_luck, shows_luck }
+import ./luck { judge_luck, shows_luck }
 import ./luggage { Suitcase }
 import ./markings { Marking, mark_all }
 import ./methods { Method, Run }
 import ./reordering { find_trade, reduce }
 import ./tally { Tally, running_tallies }
 import ./ties { Pair, has_no_ties, heaviest_tie, is_tie, ties_only_lightest, trades_order }
-
-// What became of equal weights in a lane.
-pub type Verdict =
-  | no_ties
-  | kept_in_order
-  | kept_by_luck(Example)
-  // no suitcase is lighter than this tie, so the method couldn't reorder it
-  | not_tested(Pair)
-  | reordered(Example)
-
-pub fn Verdict.example(self) -> read Example? {
-  match self {
-    :kept_by_luck(example) | :reordered(example) => example
-    :no_ties | :kept_in_order | :not_tested(_) => none
-  }
-}
+import ./verdict { Verdict }
 
 pub type Lane {
   pub readonly run: Run,
@@ -62,8 +46,7 @@ pub fn Lane.new(take run: Run, looks_for_luck: Bool = false) -> Lane {
 fn judge(run: Run, looks_for_luck: Bool) -> Verdict {
   if find_trade(run) is some(pair) { return :reordered(reduce(run, pair)) }
   tie = heaviest_tie(run.floor.suitcases) else return :no_ties
-  if not looks_for_luck or run.method is :insertion | :merge { return :kept_in_order }
-  if find_luck(run) is some(example) { :kept_by_luck(example) } else { :not_tested(tie) }
+  if looks_for_luck { judge_luck(run, tie) } else { :kept_in_order }
 }
 
 // A lane is "not tested" only if its method reorders no equal weights in any arrangement of its
@@ -118,9 +101,7 @@ pub fn Race.names(self, pair: Pair) -> (Text, Text) {
   (first.name_beside(second), second.name_beside(first))
 }
 
-pub fn Race.has_ties(self) -> Bool {
-  Set.of(@suitcases.map(suitcase => suitcase.weight)).size < @suitcases.size
-}
+pub fn Race.has_ties(self) -> Bool { heaviest_tie(@suitcases) is not none }
 
 // Lanes that did the same amount of work share a place.
 pub fn Race.place(self, lane: Lane) -> Text {
