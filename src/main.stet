@@ -10,7 +10,7 @@ import ./methods { Method }
 import ./starting_order { Order, Seed }
 import ./picture { Pace }
 import ./race { Race }
-import ./report
+import ./report { Saved }
 
 // Races sorting methods on tagged luggage.
 data Options {
@@ -84,67 +84,49 @@ fn entrants(options: Options) -> List<Method> {
   if options.methods.is_empty() { copy Method.all } else { Set.of(options.methods).keys() }
 }
 
-fn example_path(folder: Path, method: Method) -> Path { "{folder}/{method.name}-example.svg" }
-
-// Returns the paths that it saved. The examples go first, so that a run that's cut short can't
-// leave a race that accuses a method without one.
-fn save_pictures(race: Race, folder: Path, pace: Pace) -> List<Path> {
+// Makes the folder, and waits for this run's turn in it. Without the lock, two runs could leave a
+// race beside the other's examples, or a chart beside the other's counts.
+fn lock_folder(folder: Path) -> io.Lock {
   io.make_folders(folder)
-
-  // Another run could otherwise replace or remove these examples before their race is saved.
-  _lock = io.lock(folder)
-  var saved = List<Path>(), accused = List<Method>()
-  for lane in race.lanes {
-    example = lane.verdict.example() else continue
-    path = example_path(folder, lane.run.method)
-    io.save(path, picture.of_example(race, example, pace))
-    saved.push(path)
-    accused.push(lane.run.method)
-  }
-
-  race_path: Path = "{folder}/race.svg"
-  io.save(race_path, picture.of_race(race, pace))
-  saved.insert(0, race_path)
-
-  // An example that's left from other luggage would look as if it belonged to this race.
-  for method in Method.all {
-    if not accused.has(method) { io.remove(example_path(folder, method)) }
-  }
-
-  saved
+  io.lock(folder)
 }
 
-// Returns the paths that it saved.
-fn save_growth(growth: Growth, folder: Path) -> List<Path> {
-  io.make_folders(folder)
+fn example_name(method: Method) -> Text { "{method.name}-example.svg" }
 
-  // Another run could otherwise leave its chart beside these counts.
-  _lock = io.lock(folder)
-  chart_path: Path = "{folder}/growth.svg"
-  csv_path: Path = "{folder}/growth.csv"
-  io.save(chart_path, chart.draw(growth))
-  io.save(csv_path, report.growth_csv(growth))
-  [chart_path, csv_path]
+// The examples go first, so that a run that's cut short can't leave a race that accuses a method,
+// or calls it lucky, without one.
+fn save_pictures(race: Race, folder: Path, pace: Pace) -> Saved {
+  _lock = lock_folder(folder)
+  var names: List<Text> = ["race.svg"]
+  for lane in race.lanes {
+    example = lane.verdict.example() else continue
+    name = example_name(lane.run.method)
+    io.save("{folder}/{name}", picture.of_example(race, example, pace))
+    names.push(name)
+  }
+
+  io.save("{folder}/race.svg", picture.of_race(race, pace))
+
+  // An example that's left from other luggage would look as if it belonged to this race.
+  for name in Method.all.map(example_name) {
+    if not names.has(name) { io.remove("{folder}/{name}") }
+  }
+
+  Saved { folder, names }
+}
+
+fn save_growth(growth: Growth, folder: Path) -> Saved {
+  _lock = lock_folder(folder)
+  io.save("{folder}/growth.svg", chart.draw(growth))
+  io.save("{folder}/growth.csv", report.growth_csv(growth))
+  Saved { folder, names: ["growth.svg", "growth.csv"] }
 }
 
 fn show_race(options: Options, folder: Path) {
   race = Race.new(read_luggage(options), entrants(options), options.luck)
   pace = Pace { beat: options.beat else 600ms, repeats: not options.once }
   saved = save_pictures(race, folder, pace) catch e { fail lost_output("{e}") }
-
-  io.with_stdout(print => {
-    if options.steps {
-      for lane in race.lanes { print("{report.step_list(lane)}\n") }
-    }
-
-    print(report.scoreboard(race))
-    for lane in race.lanes {
-      if report.explanation(lane) is some(explanation) { print("\n{explanation}") }
-    }
-
-    print("\n")
-    print(report.saved_files(saved))
-  }) catch e {
+  io.with_stdout(print => report.of_race(race, options.steps, saved, print)) catch e {
     fail lost_output("{e}")
   }
 }
@@ -153,11 +135,7 @@ fn show_growth(options: Options, largest: BagCount, folder: Path) {
   orders: List<Order> = if options.order is some(order) { [order] } else { Order.all }
   growth = Growth.new(largest, orders, options.seed, entrants(options))
   saved = save_growth(growth, folder) catch e { fail lost_output("{e}") }
-
-  io.with_stdout(print => {
-    print("{report.growth_table(growth)}\n")
-    print(report.saved_files(saved))
-  }) catch e {
+  io.with_stdout(print => report.of_growth(growth, saved, print)) catch e {
     fail lost_output("{e}")
   }
 }

@@ -6,6 +6,28 @@ import ./growth { Growth }
 import ./race { Lane, Race }
 import ./ties { Pair }
 
+// The files that a run saved, in the order that they're listed.
+pub data Saved { folder: Path, names: List<Text> }
+
+// Prints a piece at a time, since the steps of a long race take hundreds of megabytes.
+pub fn of_race<E>(race: Race, with_steps: Bool, saved: Saved, print: fn([u8]) fails E) {
+  if with_steps {
+    for lane in race.lanes { print("{step_list(lane)}\n") }
+  }
+
+  print("{scoreboard(race)}\n")
+  for lane in race.lanes {
+    if explanation(lane) is some(words) { print("{words}\n") }
+  }
+
+  print(saved_files(saved))
+}
+
+pub fn of_growth<E>(growth: Growth, saved: Saved, print: fn([u8]) fails E) {
+  print("{growth_table(growth)}\n")
+  print(saved_files(saved))
+}
+
 // A lane that kept the order proves nothing about other luggage, so it isn't called stable.
 fn verdict(lane: Lane) -> Str {
   match lane.verdict {
@@ -17,7 +39,7 @@ fn verdict(lane: Lane) -> Str {
   }
 }
 
-pub fn scoreboard(race: Race) -> Text {
+fn scoreboard(race: Race) -> Text {
   var rows: List<List<Text>> = [["Place", "Method", "Comparisons", "Moves", "Equal weights"]]
   for lane in race.lanes {
     total = lane.total()
@@ -71,7 +93,7 @@ fn untested(lane: Lane, tie: Pair) -> Text {
 }
 
 // What's said of a lane's verdict below the scoreboard.
-pub fn explanation(lane: Lane) -> Text? {
+fn explanation(lane: Lane) -> Text? {
   match lane.verdict {
     :no_ties | :kept_in_order => none
     :kept_by_luck(example) => luck(example)
@@ -80,22 +102,17 @@ pub fn explanation(lane: Lane) -> Text? {
   }
 }
 
-// Each file is listed with one slash before its name, however many its folder was given with.
-pub fn saved_files(paths: [Path]) -> Text {
-  var lines = ""
-  for path in paths {
-    shown = path.display()
-    (folder, some(name)) = shown.cut_last('/') else panic("a file is saved in a folder")
-    lines.add("Saved {folder.trim_end_chars("/")}/{name}\n")
-  }
-
-  lines
+// Each file is listed with one slash before its name, even if its folder ends in "//" or "/.".
+fn saved_files(saved: Saved) -> Text {
+  var folder = saved.folder.display()
+  while folder.ends_with("/") or folder.ends_with("/.") { _ = folder.pop() }
+  saved.names.map(name => "Saved {folder}/{name}\n").join("")
 }
 
 fn spot_name(spot: Spot) -> Text { "{spot.area.name} {spot.column + 1}" }
 
 // Lists a lane's steps, each with the counters as they stand after it.
-pub fn step_list(lane: Lane) -> Text {
+fn step_list(lane: Lane) -> Text {
   suitcases = lane.run.floor.suitcases
   var rows: List<List<Text>> = [["Comparisons", "Moves", lane.run.method.title]]
   for index, step in lane.run.floor.steps {
@@ -114,7 +131,7 @@ pub fn step_list(lane: Lane) -> Text {
   unicode.format_table(rows, [:right, :right, :left])
 }
 
-pub fn growth_table(growth: Growth) -> Text {
+fn growth_table(growth: Growth) -> Text {
   titles = growth.methods.map(method => method.short_title())
   var lines: List<List<Text>> = [["Order", "Suitcases"] + titles + ["Least work"]]
   for row in growth.rows {
