@@ -44,39 +44,38 @@ fn is_just_one(given: [Bool]) -> Bool { given.count(is_given => is_given) == 1 }
 
 type Beat = Duration where it >= 1ms, "must be at least 1ms"
 
-type Failure { exit_code: u8, message: Text }
-
-fn bad_input(take message: Text) -> Failure { Failure { exit_code: 2, message } }
-fn lost_output(take message: Text) -> Failure { Failure { exit_code: 3, message } }
+// The luggage can't be read or isn't valid.
+type Refusal { message: Text }
 
 fn read_csv(path: Path?) -> List<Suitcase> {
-  reader = io.reader_or_stdin(path)
-  bytes = reader.read_all()
-  luggage.from_csv(bytes.utf8() else fail bad_input("the file isn't UTF-8 text"))
+  bytes = {
+    reader = io.reader_or_stdin(path)
+    reader.read_all()
+  } catch e {
+    fail Refusal { message: "{e}" }
+  }
+
+  text = bytes.utf8() else fail Refusal { message: "the file isn't UTF-8 text" }
+  suitcases = luggage.from_csv(text) catch csv.ParseError(e) { fail Refusal { message: "{e}" } }
+  if suitcases.is_empty() { fail Refusal { message: "the file has no suitcases" } }
+  suitcases
 }
 
+fn given_luggage(options: Options) -> List<Suitcase> {
+  if options.make is some(count) { return luggage.bags(count) }
+  if options.file is some(file) { return read_csv(file.path()) }
+  luggage.from_arguments(options.suitcases)
+}
+
+// Returns the suitcases in their starting order.
 fn read_luggage(options: Options) -> List<Suitcase> {
-  if options.make is some(count) {
-    return (options.order else :shuffled).arrange(luggage.bags(count), options.seed)
+  suitcases = given_luggage(options) catch luggage.InvalidSuitcase(invalid) {
+    fail Refusal { message: "{invalid.place}: {invalid.problem.message}" }
   }
 
-  suitcases = {
-    if options.file is some(file) {
-      read_csv(file.path())
-    } else {
-      luggage.from_arguments(options.suitcases)
-    }
-  } catch e {
-    fail match e {
-      luggage.InvalidSuitcase(invalid) => bad_input("{invalid.place}: {invalid.problem.message}")
-      csv.ParseError(problem) => bad_input("{problem}")
-      io.Error(problem) => bad_input("{problem}")
-      Failure(failure) => failure
-    }
-  }
-
-  if suitcases.is_empty() { fail bad_input("the file has no suitcases") }
-  if options.order is some(order) { order.arrange(suitcases, options.seed) } else { suitcases }
+  default_order: Order? = if options.make is none { none } else { :shuffled }
+  order = options.order else default_order else return suitcases
+  order.arrange(suitcases, options.seed)
 }
 
 // A method that's named twice gets one lane.
@@ -125,29 +124,20 @@ fn save_growth(growth: Growth, folder: Path) -> Saved {
 fn show_race(options: Options, folder: Path) {
   race = Race.new(read_luggage(options), entrants(options), options.luck)
   pace = Pace { beat: options.beat else 600ms, repeats: not options.once }
-  saved = save_pictures(race, folder, pace) catch e { fail lost_output("{e}") }
-  io.with_stdout(print => report.of_race(race, options.steps, saved, print)) catch e {
-    fail lost_output("{e}")
-  }
+  saved = save_pictures(race, folder, pace)
+  io.with_stdout(print => report.of_race(race, options.steps, saved, print))
 }
 
 fn show_growth(options: Options, largest: BagCount, folder: Path) {
   orders: List<Order> = if options.order is some(order) { [order] } else { Order.all }
   growth = Growth.new(largest, orders, options.seed, entrants(options))
-  saved = save_growth(growth, folder) catch e { fail lost_output("{e}") }
-  io.with_stdout(print => report.of_growth(growth, saved, print)) catch e {
-    fail lost_output("{e}")
-  }
+  saved = save_growth(growth, folder)
+  io.with_stdout(print => report.of_growth(growth, saved, print))
 }
 
 fn run(options: Options) {
-  // A refused run leaves the folder as it was.
-  claim if fails Failure { exit_code: 2, .. } { save_pictures never called }
-  claim if fails Failure { exit_code: 2, .. } { save_growth never called }
-
   // A race and --growth leave each other's files alone.
   claim if options.growth is none { save_growth never called } else { save_pictures never called }
-  claim never uses files except [files.read, save_pictures, save_growth]
 
   folder: Path = if options.out is some(out) { out.path() } else { "race" }
   if options.growth is some(largest) {
@@ -157,15 +147,22 @@ fn run(options: Options) {
   }
 }
 
+fn complain(exit_code: u8, message: Str) -> u8 {
+  io.report(exit_code, "suitcases: {system.unquoted_line(message)}")
+}
+
 fn main() -> u8 {
-  // A run that's refused for its options leaves the folder as it was too.
+  // A run that's refused, for its options or its luggage, leaves the folder as it was.
   claim if result == 2 { save_pictures never called }
   claim if result == 2 { save_growth never called }
   claim never uses files except [files.read, save_pictures, save_growth]
 
   options = cli.read<Options>("suitcases", reject_repeats: true) catch e { return cli.report(e) }
-  run(options) catch failure {
-    return io.report(failure.exit_code, "suitcases: {system.unquoted_line(failure.message)}")
+  run(options) catch e {
+    return match e {
+      Refusal(refusal) => complain(2, refusal.message)
+      io.Error(lost_output) => complain(3, "{lost_output}")
+    }
   }
 
   0
