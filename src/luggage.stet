@@ -41,32 +41,32 @@ pub fn is_invisible(letter: Char) -> Bool {
     or letter is '\u{fff9}'..='\u{fffc}'
 }
 
-fn parse_suitcase(owner: Str, weight: Str, place: Str, may_be_heading: Bool = false) -> Suitcase {
+fn parse_suitcase(owner: Str, weight: Str) -> Suitcase {
   name = unicode.trim(owner)
-  if name.char_list().all(is_invisible) { fail InvalidSuitcase { place, problem: :blank_owner } }
-  if name.char_list().any(letter => letter.is_unsafe_to_print()) {
-    fail InvalidSuitcase { place, problem: :unprintable_owner }
-  }
+  if name.char_list().all(is_invisible) { fail Problem.blank_owner }
+  if name.char_list().any(letter => letter.is_unsafe_to_print()) { fail Problem.unprintable_owner }
 
-  if Kilograms.read(unicode.trim(weight)) is some(kilograms) and kilograms > 0 {
-    return Suitcase { owner: name, weight: kilograms }
-  }
-
-  fail InvalidSuitcase {
-    place,
-    problem: if may_be_heading { :bad_first_weight } else { :bad_weight },
-  }
+  kilograms = Kilograms.read(unicode.trim(weight)) else fail Problem.bad_weight
+  if kilograms <= 0 { fail Problem.bad_weight }
+  Suitcase { owner: name, weight: kilograms }
 }
 
-// Reads arguments such as Ana:12.5. A second colon is taken for a list that was typed as one.
+// A second colon is taken for a list that was typed as one argument.
+fn parse_argument(argument: Str) -> Suitcase {
+  (owner, some(weight)) = argument.cut(':') else fail Problem.no_colon
+  if weight.has(':') { fail Problem.several_colons }
+  parse_suitcase(owner, weight)
+}
+
+// Reads arguments such as Ana:12.5.
 pub fn from_arguments(arguments: [Text]) -> List<Suitcase> {
   var suitcases = List<Suitcase>()
   for index, argument in arguments {
-    place = "suitcase {index + 1}"
-    (owner, some(weight)) = argument.cut(':')
-      else fail InvalidSuitcase { place, problem: :no_colon }
-    if weight.has(':') { fail InvalidSuitcase { place, problem: :several_colons } }
-    suitcases.push(parse_suitcase(owner, weight, place))
+    suitcase = parse_argument(argument) catch problem {
+      fail InvalidSuitcase { place: "suitcase {index + 1}", problem }
+    }
+
+    suitcases.push(suitcase)
   }
 
   suitcases
@@ -79,55 +79,68 @@ pub fn bags(count: BagCount) -> List<Suitcase> {
   List.filled_by(count, at => Suitcase { owner: "Bag {at + 1}", weight: Kilograms(at + 1) })
 }
 
-fn is_heading(row: [Text]) -> Bool {
-  row is [owner, weight]
-    and owner.trim().equals_no_case_ascii("owner")
-    and weight.trim().equals_no_case_ascii("weight")
+// Bad quotes keep a row from being split into cells, which leaves only the line that it begins on.
+type CsvRow = cells([Text]) | malformed(line: Str, csv.ParseError)
+
+fn line_of(text: Str, number: Size) -> Str {
+  text.split('\n').get(number - 1) else panic("a row begins on a line of the text")
 }
 
-// Whether a semicolon comes before the first comma that's outside quotes.
-fn has_semicolon_in_first_cell(line: Str) -> Bool {
-  var is_quoted = false
-  for byte in line.bytes {
-    if byte == ';' { return true }
-    if byte == '"' { is_quoted = not is_quoted }
-    if byte == ',' and not is_quoted { break }
-  }
+// A malformed row's first cell ends at the first comma that's outside quotes.
+fn CsvRow.first_cell(self) -> Str {
+  match self {
+    :cells(cells) => cells[0]
+    :malformed(line, _) => {
+      var is_quoted = false
+      for at, byte in line.bytes {
+        if byte == '"' { is_quoted = not is_quoted }
+        if byte == ',' and not is_quoted { return line[..at] }
+      }
 
-  false
+      line
+    }
+  }
 }
 
-// Moves to the next row of the text, if there is one. It refuses a semicolon in the first cell,
-// since Ana;12,5 would otherwise be read as 5 kg that belong to "Ana;12".
-fn next_row(edit rows: csv.Reader, text: Str) -> Bool {
-  has_row = rows.next() catch malformed {
-    // Semicolons beside quotes, as in "Ana";12,5, keep the row from being split into cells.
-    line = text.split('\n').get(rows.line - 1) else panic("the row begins on a line of the text")
-    if not has_semicolon_in_first_cell(line) { fail malformed }
-    fail InvalidSuitcase { place: "line {rows.line}", problem: :semicolon }
-  }
+fn CsvRow.is_blank(self) -> Bool { self is :cells(cells) and cells.all(cell => cell.is_blank()) }
 
-  if has_row and rows.row is [first, ..] and first.has(';') {
-    fail InvalidSuitcase { place: "line {rows.line}", problem: :semicolon }
-  }
+fn is_heading(owner: Str, weight: Str) -> Bool {
+  owner.trim().equals_no_case_ascii("owner") and weight.trim().equals_no_case_ascii("weight")
+}
 
-  has_row
+// Makes all of a row's checks, in the order that its faults are reported. A heading gives none.
+fn parse_row(row: CsvRow, is_first: Bool) -> Suitcase? {
+  // Ana;12,5 would otherwise be read as 5 kg that belong to "Ana;12". This comes before the quotes,
+  // since the semicolon is also what's wrong with "Ana";12,5.
+  if row.first_cell().has(';') { fail Problem.semicolon }
+  if row is :malformed(_, error) { fail error }
+  :cells([owner, weight]) = row else fail Problem.wrong_cell_count
+  if is_heading(owner, weight) { return none }
+
+  // The first row may be some other heading, or a mistyped suitcase.
+  parse_suitcase(owner, weight) catch :bad_weight {
+    fail if is_first { Problem.bad_first_weight } else { Problem.bad_weight }
+  }
 }
 
 // Reads rows such as Ana,12.5. It skips blank rows, and the heading owner,weight.
 pub fn from_csv(text: Str) -> List<Suitcase> {
-  var suitcases = List<Suitcase>(), rows = csv.reader(text, ','), has_heading = false
-  while next_row(edit rows, text) {
-    if rows.row.all(cell => cell.is_blank()) { continue }
-    if is_heading(rows.row) {
-      has_heading = true
-      continue
+  var suitcases = List<Suitcase>(), rows = csv.reader(text, ','), is_first = true
+  loop {
+    row = {
+      if not rows.next() { break }
+      CsvRow.cells(rows.row)
+    } catch error {
+      CsvRow.malformed(line_of(text, rows.line), error)
     }
 
-    place = "line {rows.line}"
-    [owner, weight] = rows.row else fail InvalidSuitcase { place, problem: :wrong_cell_count }
-    may_be_heading = suitcases.is_empty() and not has_heading
-    suitcases.push(parse_suitcase(owner, weight, place, may_be_heading))
+    if row.is_blank() { continue }
+    parsed = parse_row(row, is_first) catch Problem(problem) {
+      fail InvalidSuitcase { place: "line {rows.line}", problem }
+    }
+
+    if parsed is some(suitcase) { suitcases.push(suitcase) }
+    is_first = false
   }
 
   suitcases
