@@ -3,13 +3,12 @@
 
 Unicode has no property that lists them all, so this doesn't rely on one.
 """
-import os
-import subprocess
 import sys
 import unicodedata
 
 sys.dont_write_bytecode = True
 import browser
+import program
 
 # Unassigned and private characters are up to each font, and a surrogate is not text.
 LEFT_OUT = {"Cn", "Cs", "Co"}
@@ -17,9 +16,8 @@ LEFT_OUT = {"Cn", "Cs", "Co"}
 ALWAYS_SEEN = ("CJK UNIFIED IDEOGRAPH", "HANGUL SYLLABLE")
 
 
-def race(name):
-    command = [os.environ["PROGRAM"], "--file=-", "--method=heap"]
-    return subprocess.run(command, input=f'"{name}",1'.encode(), capture_output=True)
+def exit_code_for(name):
+    return program.attempt("--file=-", "--method=heap", input=f'"{name}",1').returncode
 
 
 def inkless_codes(tab):
@@ -29,7 +27,7 @@ def inkless_codes(tab):
         if unicodedata.category(chr(code)) not in LEFT_OUT
         and not unicodedata.name(chr(code), "").startswith(ALWAYS_SEEN)
     ]
-    assert race("Ana").returncode == 0
+    assert exit_code_for("Ana") == 0
     tab.open("race/race.svg", 1280, 720)
     return tab.run(f"""
         const canvas = new OffscreenCanvas(1, 1).getContext("2d");
@@ -44,7 +42,7 @@ def main():
     with browser.open_tab(browser.chromium_or_skip()) as tab:
         codes = inkless_codes(tab)
     assert ord(" ") in codes and ord(".") not in codes
-    accepted = [f"U+{code:04X}" for code in codes if race(chr(code)).returncode != 2]
+    accepted = [f"U+{code:04X}" for code in codes if exit_code_for(chr(code)) != 2]
     assert not accepted, f"these names can't be seen, but aren't refused: {accepted}"
 
 

@@ -7,7 +7,7 @@ import sys
 sys.dont_write_bytecode = True
 import browser
 import fit
-from growth import METHODS, ORDERS, grow
+from program import METHODS, ORDERS, grow
 
 # On a projector of 1280 by 720 pixels.
 SMALLEST_TYPE = 16

@@ -1,17 +1,14 @@
 #!/usr/bin/env python3
 """Measures pictures in Chromium, and checks that they fit its window, and words their places."""
 import collections
-import csv
-import io
 import itertools
-import os
 import random
 import string
-import subprocess
 import sys
 
 sys.dont_write_bytecode = True
 import browser
+from program import race
 
 PROJECTOR = (1280, 720)
 WINDOWS = [PROJECTOR, (400, 800), (3840, 400), (3840, 2160)]
@@ -26,17 +23,6 @@ OTHER_LETTERS = [
 LETTERS = [*string.ascii_letters, *string.digits, *string.punctuation, *OTHER_LETTERS]
 
 Box = collections.namedtuple("Box", "left top right bottom")
-
-
-def race(suitcases, methods=()):
-    """Only a name in a file may hold a colon, and only one in an argument may hold a semicolon."""
-    command = [os.environ["PROGRAM"], *(f"--method={method}" for method in methods)]
-    if any(";" in owner for owner, _ in suitcases):
-        subprocess.check_output([*command, "--", *(f"{owner}:{weight}" for owner, weight in suitcases)])
-        return
-    rows = io.StringIO()
-    csv.writer(rows).writerows(suitcases)
-    subprocess.check_output([*command, "--file=-"], input=rows.getvalue().encode())
 
 
 def scrambled(count):

@@ -1,34 +1,16 @@
 #!/usr/bin/env python3
 """Reads the growth table, file and chart back, and checks them against each other and real races."""
-import csv
-import os
 import re
-import subprocess
 import sys
 import xml.etree.ElementTree as ElementTree
 
 sys.dont_write_bytecode = True
+from program import METHODS, ORDERS, grow, lanes, run
 from watch import SVG, find, find_all, numbers, sizes
-
-ORDERS = ["shuffled", "sorted", "reversed"]
-METHODS = ["insertion", "selection", "merge", "heap", "quick"]
-
-
-def run(*arguments):
-    return subprocess.check_output([os.environ["PROGRAM"], *arguments], text=True, timeout=60)
-
-
-def grow(largest, order=None, seed=1, methods=METHODS):
-    """Returns the table, and the file's comparisons and moves by order, size and method."""
-    options = [f"--order={order}"] * bool(order) + [f"--method={method}" for method in methods]
-    table = run(f"--growth={largest}", f"--seed={seed}", *options)
-    with open("race/growth.csv") as file:
-        lines = list(csv.reader(file))[1:]
-    return table, {(o, int(size), m): (int(comparisons), int(moves)) for o, size, m, comparisons, moves in lines}
 
 
 def check_race(counts, order, size, seed, methods):
-    report = run(f"--make={size}", f"--order={order}", f"--seed={seed}", *(f"-m{each}" for each in methods))
+    report = run(f"--make={size}", f"--order={order}", f"--seed={seed}", *lanes(methods))
     raced = re.findall(r"sort +(\d+) +(\d+) +none", report)
     assert [tuple(map(int, lane)) for lane in raced] == [counts[order, size, each] for each in methods]
 

@@ -9,6 +9,7 @@ import sys
 sys.dont_write_bytecode = True
 import browser
 import watch
+from program import race
 from watch import BOX_HEIGHT, BOX_WIDTH, Suitcase, find, find_all
 
 # What each screenshot leaves out.
@@ -101,7 +102,7 @@ def check_colors(tab, lucky, untested):
 def main():
     with browser.open_tab(browser.chromium_or_skip()) as tab:
         # The smallest suitcase has the widest words, and the largest has a badge.
-        watch.race(
+        race(
             [
                 Suitcase("Ana", "2000", "1"),
                 Suitcase("Bartholomew", "2000", "2"),
@@ -112,16 +113,16 @@ def main():
         check_picture(tab, "race/race.svg")
         check_picture(tab, "race/selection-example.svg", lap=1)
 
-        watch.race(watch.luggage([7, 12, 20, 12]), luck=True)
+        race(watch.luggage([7, 12, 20, 12]), luck=True)
         check_picture(tab, "race/race.svg", stride=100)
         check_colors(tab, lucky=3, untested=0)
 
-        watch.race(watch.luggage([5, 5, 9, 12]), luck=True)
+        race(watch.luggage([5, 5, 9, 12]), luck=True)
         check_picture(tab, "race/race.svg", stride=100)
         check_colors(tab, lucky=1, untested=2)
 
         # This race is too long to fit itself to the window, and its counters have three digits.
-        watch.race(watch.luggage([at * 7 % 13 + 1 for at in range(25)]))
+        race(watch.luggage([at * 7 % 13 + 1 for at in range(25)]))
         check_picture(tab, "race/race.svg", stride=100)
 
 

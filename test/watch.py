@@ -9,8 +9,11 @@ import itertools
 import os
 import random
 import re
-import subprocess
+import sys
 import xml.etree.ElementTree as ElementTree
+
+sys.dont_write_bytecode = True
+from program import race
 
 SVG = "{http://www.w3.org/2000/svg}"
 REEL_HEIGHT = 34
@@ -342,12 +345,6 @@ def luggage(weights):
     ]
 
 
-def race(suitcases, luck=False):
-    """Returns the report."""
-    arguments = [f"{suitcase.owner}:{suitcase.weight}" for suitcase in suitcases] + ["--luck"] * luck
-    return subprocess.check_output([os.environ["PROGRAM"], *arguments], text=True)
-
-
 def watch_race(weights, luck):
     """Returns the lanes' markup, without their verdicts.
 
@@ -355,7 +352,7 @@ def watch_race(weights, luck):
     """
     print("watching", weights, "--luck" * luck)
     suitcases = luggage(weights)
-    report = race(suitcases, luck)
+    report = race(suitcases, luck=luck)
     _, _, lanes = read_picture("race/race.svg")
     assert len(lanes) == 5
     outcomes = [check_lane(lane, suitcases, luck) for lane in lanes]
