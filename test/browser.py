@@ -1,4 +1,4 @@
-"""Drives a headless Chromium through a pair of pipes, for look.py, fit.py and blank.py."""
+"""Drives a headless Chromium through a pair of pipes, for the scripts that need a real browser."""
 import contextlib
 import json
 import os

@@ -6,8 +6,8 @@ import sys
 
 sys.dont_write_bytecode = True
 import browser
-import fit
 from program import METHODS, ORDERS, grow
+from window import PROJECTOR, WINDOWS, Box, boxes, check_framing, is_inside
 
 # On a projector of 1280 by 720 pixels.
 SMALLEST_TYPE = 16
@@ -33,16 +33,16 @@ def overlap(one, other):
 
 
 def contains(outer, box):
-    return fit.is_inside(box, outer) and outer.top <= box.top and box.bottom <= outer.bottom
+    return is_inside(box, outer) and outer.top <= box.top and box.bottom <= outer.bottom
 
 
 def check_labels(tab):
-    texts = fit.boxes(tab, "text")
-    assert all(contains(fit.Box(0, 0, *fit.PROJECTOR), text) for text in texts)
-    for one, other in [*itertools.combinations(texts, 2), *itertools.product(texts, fit.boxes(tab, ".dot"))]:
+    texts = boxes(tab, "text")
+    assert all(contains(Box(0, 0, *PROJECTOR), text) for text in texts)
+    for one, other in [*itertools.combinations(texts, 2), *itertools.product(texts, boxes(tab, ".dot"))]:
         assert not overlap(one, other), (one, other)
-    for number, card in enumerate(fit.boxes(tab, ".card"), 1):
-        assert all(contains(card, text) for text in fit.boxes(tab, f".panel:nth-of-type({number}) text"))
+    for number, card in enumerate(boxes(tab, ".card"), 1):
+        assert all(contains(card, text) for text in boxes(tab, f".panel:nth-of-type({number}) text"))
 
     heights = "all(picture, 'text').map((text) => parseFloat(getComputedStyle(text).fontSize) * text.getScreenCTM().d)"
     assert min(tab.run(heights)) >= SMALLEST_TYPE
@@ -59,7 +59,7 @@ def check_lines(tab, methods):
 def check(tab, largest, order=None, seed=1, methods=METHODS):
     print("looking at", largest, order, seed, methods)
     grow(largest, order, seed, methods)
-    tab.open("race/growth.svg", *fit.PROJECTOR)
+    tab.open("race/growth.svg", *PROJECTOR)
     tab.run(pathlib.Path(__file__).with_name("look.js").read_text())
     check_labels(tab)
     check_lines(tab, methods)
@@ -77,8 +77,8 @@ def main():
         for methods in itertools.permutations(["selection", "quick", "merge"]):
             check(tab, 64, "sorted", methods=methods)
 
-        for window in fit.WINDOWS:
-            fit.check_framing(tab, "race/growth.svg", 1, window)
+        for window in WINDOWS:
+            check_framing(tab, "race/growth.svg", 1, window)
 
 
 if __name__ == "__main__":

@@ -6,7 +6,7 @@ import xml.etree.ElementTree as ElementTree
 
 sys.dont_write_bytecode = True
 from program import METHODS, ORDERS, grow, lanes, run
-from watch import SVG, find, find_all, numbers, sizes
+from svg import SVG, find, find_all, numbers, sizes
 
 
 def check_race(counts, order, size, seed, methods):

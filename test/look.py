@@ -5,12 +5,14 @@ watch.py reasons from the markup, so it can't tell that something is covered, cu
 """
 import pathlib
 import sys
+import xml.etree.ElementTree as ElementTree
 
 sys.dont_write_bytecode = True
 import browser
-import watch
+import playback
+from playback import BOX_HEIGHT, BOX_WIDTH, Suitcase, luggage
 from program import race
-from watch import BOX_HEIGHT, BOX_WIDTH, Suitcase, find, find_all
+from svg import SVG, find, find_all
 
 # What each screenshot leaves out.
 SHOTS = {
@@ -42,31 +44,31 @@ def check_lane(seen, lane, time):
     positions = lane.positions(time)
     for each, suitcase, position in zip(seen["suitcases"], lane.suitcases, positions, strict=True):
         check_suitcase(each, suitcase, position)
-    assert int(seen["comparisons"]) == sum(start <= time for start in watch.comparison_starts(lane))
-    assert int(seen["moves"]) == sum(start <= time for start in watch.move_starts(lane))
+    assert int(seen["comparisons"]) == sum(start <= time for start in playback.comparison_starts(lane))
+    assert int(seen["moves"]) == sum(start <= time for start in playback.move_starts(lane))
 
     lit, result = [], []
     comparison = find(lane.element, "comparison")
-    if watch.visibility(comparison).at(time) == (1,):
-        lit = [watch.motion(light).at(time) for light in find_all(comparison, "light")]
-        assert seen["sign"] == watch.Reel(find(comparison, "reel")).at(time)
-    if watch.visibility(find(lane.element, "result")).at(time) == (1,):
+    if playback.visibility(comparison).at(time) == (1,):
+        lit = [playback.motion(light).at(time) for light in find_all(comparison, "light")]
+        assert seen["sign"] == playback.Reel(find(comparison, "reel")).at(time)
+    if playback.visibility(find(lane.element, "result")).at(time) == (1,):
         lit = [(float(light.get("x")), positions[0][1]) for light in find_all(lane.element, "traded")]
-        result = [text.text for text in find(lane.element, "result").iter(watch.SVG + "text")]
+        result = [text.text for text in find(lane.element, "result").iter(SVG + "text")]
     assert [each["is_lit"] for each in seen["suitcases"]] == [spot in lit for spot in positions]
     assert seen["result"] == result
 
 
 def check_picture(tab, path, stride=1, lap=0):
     """Looks at the start, the finish, and partway through every `stride`th step."""
-    _, _, lanes = watch.read_picture(path)
-    root = watch.ElementTree.parse(path).getroot()
+    _, _, lanes = playback.read_picture(path)
+    root = ElementTree.parse(path).getroot()
     _, _, width, height = map(int, root.get("viewBox").split())
     tab.open(path, width, height)
     tab.run(pathlib.Path(__file__).with_name("look.js").read_text())
 
-    beat = watch.visibility(find(lanes[0].element, "comparison")).times[1] / 3
-    starts = {time for lane in lanes for time in watch.move_starts(lane) + watch.comparison_starts(lane)}
+    beat = playback.visibility(find(lanes[0].element, "comparison")).times[1] / 3
+    starts = {time for lane in lanes for time in playback.move_starts(lane) + playback.comparison_starts(lane)}
     for time in [beat, *(start + 0.45 * beat for start in sorted(starts)[::stride]), 1 - beat]:
         print("looking at", path, time)
         seen = look(tab, lap + time)
@@ -113,16 +115,16 @@ def main():
         check_picture(tab, "race/race.svg")
         check_picture(tab, "race/selection-example.svg", lap=1)
 
-        race(watch.luggage([7, 12, 20, 12]), luck=True)
+        race(luggage([7, 12, 20, 12]), luck=True)
         check_picture(tab, "race/race.svg", stride=100)
         check_colors(tab, lucky=3, untested=0)
 
-        race(watch.luggage([5, 5, 9, 12]), luck=True)
+        race(luggage([5, 5, 9, 12]), luck=True)
         check_picture(tab, "race/race.svg", stride=100)
         check_colors(tab, lucky=1, untested=2)
 
         # This race is too long to fit itself to the window, and its counters have three digits.
-        race(watch.luggage([at * 7 % 13 + 1 for at in range(25)]))
+        race(luggage([at * 7 % 13 + 1 for at in range(25)]))
         check_picture(tab, "race/race.svg", stride=100)
 
 
