@@ -17,6 +17,14 @@ from playback import move_starts, read_picture, visibility
 from program import race
 from svg import SVG, find, find_all, numbers, sizes
 
+# The class that colors each verdict. A lane with no equal weights shows no verdict.
+VERDICT_CLASSES = {
+    "reordered": "reordered",
+    "kept in order": "kept",
+    "kept by luck": "lucky",
+    "not tested": "untested",
+}
+
 
 def check_drawings(lane):
     """The suitcases' bodies and badges fit their boxes, and the floor paints nothing over them."""
@@ -77,33 +85,39 @@ def is_untested(lane):
     return lane.method in ["Selection sort", "Quick sort"] and shared == {min(lane.weights)}
 
 
+def expected_verdict(lane, luck):
+    """What the report has to say of equal weights, going by how the lane is seen to end."""
+    if lane.order(1) != sorted(range(len(lane.weights)), key=lane.weights.__getitem__):
+        assert not is_untested(lane), "its method shouldn't be able to reorder this luggage"
+        return "reordered"
+    if len(set(lane.weights)) == len(lane.weights):
+        return "none"
+    if luck and lucky_example(lane):
+        return "kept by luck"
+    if luck and is_untested(lane):
+        return "not tested"
+    return "kept in order"
+
+
 def check_verdict(lane, luck):
     """Returns the pair that the lane accuses its method over, in the order that they arrived.
 
     It has to accuse it just if equal weights traded, and over the leftmost neighbors that did.
     """
-    order = lane.order(1)
-    has_traded = order != sorted(range(len(order)), key=lane.weights.__getitem__)
-    has_ties = len(set(lane.weights)) < len(lane.weights)
-    is_lucky = luck and not has_traded and lucky_example(lane) is not None
-    untested = luck and is_untested(lane)
-    kept = "kept by luck" if is_lucky else "not tested" if untested else "kept in order"
-    assert [verdict.text for verdict in find_all(lane.element, "verdict")] == (
-        ["Equal weights reordered"] if has_traded else [f"Equal weights {kept}"] * has_ties
-    )
-    assert bool(find_all(lane.element, "reordered")) == has_traded
-    is_green = has_ties and not has_traded and kept == "kept in order"
-    assert bool(find_all(lane.element, "kept")) == is_green
-    assert bool(find_all(lane.element, "untested")) == untested
-    assert bool(find_all(lane.element, "lucky")) == is_lucky
+    verdict = expected_verdict(lane, luck)
+    shown = [each.text for each in find_all(lane.element, "verdict")]
+    assert shown == ([] if verdict == "none" else [f"Equal weights {verdict}"])
+    for words, class_name in VERDICT_CLASSES.items():
+        assert bool(find_all(lane.element, class_name)) == (words == verdict)
 
     last_step = max(move_starts(lane) + comparison_starts(lane), default=0)
     result = visibility(find(lane.element, "result"))
     assert result.at(last_step) == (0,) and result.at(1) == (1,)
-    if not has_traded:
+    if verdict != "reordered":
         assert not find_all(lane.element, "traded")
         return None
 
+    order = lane.order(1)
     second, first = next(
         (left, right)
         for left, right in zip(order, order[1:])
@@ -186,18 +200,15 @@ def watch_race(weights, luck):
     for lane, (comparisons, moves, pair) in zip(lanes, outcomes):
         place = ["1st", "2nd", "3rd", "4th", "5th"][ranking.index(comparisons + moves)]
         check_medal(lane, place)
-        has_ties = len(set(weights)) < len(weights)
-        lucky = lucky_example(lane) if luck and not pair else None
-        untested = luck and is_untested(lane)
-        kept = "kept by luck" if lucky else "not tested" if untested else "kept in order"
-        verdict = "reordered" if pair else kept if has_ties else "none"
+        verdict = expected_verdict(lane, luck)
+        lucky = lucky_example(lane) if verdict == "kept by luck" else None
         assert re.search(f"^{place} +{lane.method} +{comparisons} +{moves} +{verdict}$", report, re.M)
 
         example = f"race/{lane.method.split()[0].lower()}-example.svg"
         assert bool(pair) == (f"{lane.method} put " in report)
         assert bool(lucky) == (f"{lane.method} was lucky" in report)
         why = f"no suitcase is lighter than the tie at {min(weights)} kg"
-        assert untested == (f"\n\n{lane.method} was not tested: {why}.\n\n" in report)
+        assert (verdict == "not tested") == (f"\n\n{lane.method} was not tested: {why}.\n\n" in report)
         assert bool(pair or lucky) == os.path.exists(example)
         if pair:
             assert check_example(example, lane, pair) in report
@@ -205,8 +216,8 @@ def watch_race(weights, luck):
             assert check_example(example, lane, tuple(lucky[:2]), lucky) in report
 
     for lane in lanes:
-        for verdict in find_all(lane.element, "verdict"):
-            verdict.clear()
+        for element in find_all(lane.element, "verdict"):
+            element.clear()
     return [ElementTree.tostring(lane.element) for lane in lanes]
 
 
